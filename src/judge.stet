@@ -1,0 +1,51 @@
+// Decides whether pinned records are a proof. It isn't told which entry was forged.
+import ./handbook
+import ./records { Record, last_minute }
+
+pub type Verdict =
+  | proof
+  // The records could all be true.
+  | consistent
+  // They break the handbook, but this many of them play no part in that.
+  | cluttered(irrelevant: Size)
+
+// The first and last minutes at which a record can have happened. If the first is after the last,
+// the record is on a chain that breaks the handbook.
+pub data Window { earliest: Int, latest: Int }
+
+pub fn Window.is_impossible(self) -> Bool { @earliest > @latest }
+
+pub fn judge(pins: [Record]) -> Verdict {
+  found = windows(pins)
+  involved = found.count(window => window.is_impossible())
+  if involved == 0 { return :consistent }
+  if involved == pins.size { :proof } else { :cluttered(pins.size - involved) }
+}
+
+// Works out when each record can have happened, from these records and the handbook alone.
+pub fn windows(pins: [Record]) -> List<Window> {
+  var found = pins.map(written_window)
+  while narrow(pins, edit found) {}
+  found
+}
+
+fn written_window(record: Record) -> Window {
+  Window { earliest: record.time else 0, latest: record.time else last_minute }
+}
+
+// Applies each rule once, and returns whether any window shrank. A bound stops just outside the
+// day, so that this settles even for records that wait on each other in a circle.
+fn narrow(pins: [Record], edit found: List<Window>) -> Bool {
+  var has_shrunk = false
+  for earlier in 0..pins.size {
+    for later in 0..pins.size {
+      wait = handbook.wait(pins[earlier], pins[later]) else continue
+      earliest = min(found[earlier].earliest + wait, last_minute + 1)
+      latest = max(found[later].latest - wait, -1)
+      if earliest > found[later].earliest { (found[later].earliest, has_shrunk) = (earliest, true) }
+      if latest < found[earlier].latest { (found[earlier].latest, has_shrunk) = (latest, true) }
+    }
+  }
+
+  has_shrunk
+}

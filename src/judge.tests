@@ -1,0 +1,40 @@
+import ./records { Minute }
+
+const arrival = Record { event: :badged_in(:mara), time: 360 }
+const fryer = Record { event: :switched_on(:fries, 1), signer: :mara }
+const batch = Record { event: :cooked(:fries, 33, 1, 44), signer: :gus }
+const probe = Record { event: :measured(1, -10), time: 330 }
+
+// Mara is in at 06:00, so there are no fries until 5 + 15 + 4 minutes later.
+fn sale_at(time: Minute) -> Record { Record { event: :sold(:fries, 44, 1), signer: :gus, time } }
+
+test "fries sold before the fryer could have heated are a proof, in any order" {
+  expect judge([arrival, fryer, batch, sale_at(383)]) == :proof
+  expect judge([sale_at(383), fryer, arrival, batch]) == :proof
+}
+
+test "waiting for exactly the handbook's time breaks no rule" {
+  expect judge([arrival, fryer, batch, sale_at(384)]) == :consistent
+  expect windows([arrival, fryer, batch, sale_at(384)])[2] == Window { earliest: 380, latest: 380 }
+}
+
+test "a chain with a link missing proves nothing" {
+  var pins: List<Record> = [arrival, fryer, batch, sale_at(361)]
+  _ = pins.remove(each(0..4))
+  expect judge(pins) == :consistent
+}
+
+expect judge([]) == :consistent and judge([arrival]) == :consistent
+
+test "an irrelevant record spoils a proof, even if it's linked to it" {
+  expect judge([arrival, fryer, batch, sale_at(383), each(probe, sale_at(384))]) == :cluttered(1)
+}
+
+test "a second witness to the same lie is relevant" {
+  expect judge([arrival, fryer, batch, sale_at(383), sale_at(380)]) == :proof
+}
+
+test "two people can't have let each other in" {
+  gus = Record { event: :let_in(:gus), signer: :mara }
+  expect judge([gus, Record { event: :let_in(:mara), signer: :gus }]) == :proof
+}
