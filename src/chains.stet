@@ -1,0 +1,56 @@
+// Chains of records, in which each has to wait for the one before it.
+import ./handbook
+import ./records { Record }
+
+// `links` are positions in a file of records. `shortfall` is how many minutes too early the last
+// one is, so a chain breaks the handbook if that's above 0.
+pub data Chain { links: List<Size>, shortfall: Int }
+
+pub fn Chain.is_broken(self) -> Bool { @shortfall > 0 }
+
+// Every chain that begins and ends with a record that has a time.
+pub fn all_chains(file: [Record]) -> List<Chain> {
+  followers = file.map(record => followers_of(record, file))
+  var found = List<Chain>()
+  for first, record in file {
+    if record.time is some(time) { extend(file, followers, [first], time, edit found) }
+  }
+
+  found
+}
+
+pub fn shortest_broken(file: [Record]) -> Chain? {
+  all_chains(file).filter(chain => chain.is_broken()).min_by(chain => chain.links.size)
+}
+
+data Follower { position: Size, wait: handbook.Wait }
+
+fn followers_of(record: Record, file: [Record]) -> List<Follower> {
+  start = handbook.start_of(record) else return []
+  var found = List<Follower>()
+  for position, other in file {
+    if handbook.needs(other, start.thing) { found.push(Follower { position, wait: start.wait }) }
+  }
+
+  found
+}
+
+// Finds the chains that begin with `links`, whose last record happened no sooner than `earliest`.
+fn extend(
+  file: [Record],
+  followers: [List<Follower>],
+  links: [Size],
+  earliest: Int,
+  edit found: List<Chain>,
+) {
+  for next in followers[links[links.size - 1]] {
+    if links.has(next.position) { continue }
+    longer = links + [next.position]
+    due = earliest + next.wait
+    if file[next.position].time is some(time) {
+      found.push(Chain { links: longer, shortfall: due - time })
+    }
+
+    extend(file, followers, longer, due, edit found)
+  }
+}

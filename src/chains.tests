@@ -1,0 +1,19 @@
+const file = [
+  Record { event: :sold(:fries, 44, 1), signer: :gus, time: 380 },
+  Record { event: :badged_in(:mara), time: 360 },
+  Record { event: :switched_on(:fries, 1), signer: :mara, time: 365 },
+  Record { event: :cooked(:fries, 33, 1, 44), signer: :gus },
+]
+
+test "a chain runs from one written time to another, and may pass through a third" {
+  expect all_chains(file) == [
+    Chain { links: [1, 2], shortfall: 0 },
+    Chain { links: [1, 2, 3, 0], shortfall: 4 },
+    Chain { links: [2, 3, 0], shortfall: 4 },
+  ]
+}
+
+test "the shortest broken chain passes over shorter ones that hold" {
+  expect shortest_broken(file) == Chain { links: [2, 3, 0], shortfall: 4 }
+  expect shortest_broken(file[1..]) is none
+}
