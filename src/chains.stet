@@ -8,6 +8,8 @@ pub data Chain { links: List<Size>, shortfall: Int }
 
 pub fn Chain.is_broken(self) -> Bool { @shortfall > 0 }
 
+pub fn Chain.middle(self) -> [Size] { @links[1..@links.size - 1] }
+
 // Every chain that begins and ends with a record that has a time.
 pub fn all_chains(file: [Record]) -> List<Chain> {
   followers = file.map(record => followers_of(record, file))

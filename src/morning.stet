@@ -18,6 +18,7 @@ type Kitchen {
   rng: Rng,
   log: List<Record> = [],
   staff: List<Person> = [],
+  without_badges: List<Person> = [],
   // Each crate, bin, tray and batch gets a different one of these, in no order.
   spare_labels: List<Label>,
 }
@@ -47,7 +48,8 @@ fn Kitchen.admit_staff(edit self, staff: [Person]) {
   var time = first_arrival + @rng.below(10)
   for at, person in staff {
     if at % 3 == 2 {
-      @log_soon(Record { event: :let_in(person), signer: staff[at - 1] }, time - 15)
+      @log_soon(Record { event: :let_in(person), signer: staff[at - 1] }, first_arrival)
+      @without_badges.push(person)
     } else {
       @log.push(Record { event: :badged_in(person), time: Minute(time) })
       time += @rng.between(40, 140) / staff.size
@@ -75,13 +77,24 @@ fn Kitchen.prepare(edit self, food: Food) {
   var appliances = units
   @rng.shuffle(edit appliances)
   for line, appliance in appliances {
-    start = first_arrival + 20 + line * 30 + @rng.below(20)
     (crate, bin) = (@new_label(), @new_label())
-    @do_job(:delivered(food, crate), start)
+    start = @take_delivery(:delivered(food, crate), line)
     @do_job(:stowed(food, crate, @any_unit(), bin), start)
-    @do_job(:switched_on(food, appliance), start + 10 + @rng.below(15))
+    @do_job(:switched_on(food, appliance), start + @rng.below(20))
     for _ in 0..@rng.between(1, 2) { @cook(food, bin, appliance) }
   }
+}
+
+// Returns when the crate came. Someone who's let in at the back door often finds the van waiting
+// there, which makes for the longest chains.
+fn Kitchen.take_delivery(edit self, delivery: Event, line: Size) -> Minute {
+  if @without_badges.get(line) is some(signer) and @rng.chance(0.5) {
+    @log_soon(Record { event: delivery, signer }, first_arrival)
+  } else {
+    @do_job(delivery, first_arrival + 20 + line * 30 + @rng.below(20))
+  }
+
+  true_time(@log[@log.size - 1])
 }
 
 fn Kitchen.cook(edit self, food: Food, bin: Label, appliance: Label) {

@@ -8,4 +8,4 @@ fn screen_after(keys: Str) -> Text {
   frame.text()
 }
 
-test "the screen lists the records" { expect screen_after("").contains("badged in") }
+test "the screen lists the records" { expect screen_after("").contains("switched on") }

@@ -1,0 +1,99 @@
+// A slow model of a careful player. It knows only the words on the screen and in the handbook, and
+// calls none of the game's rules.
+import ./records { Record }
+
+data Reading { time: Int?, uses: List<Text>, readies: Text?, wait: Int }
+
+const kinds: List<Text> = [
+  "Crate", "Bin", "Tray", "Batch", "Freezer", "Till", "Fryer", "Grill", "Oven",
+]
+
+fn read_record(record: Record) -> Reading {
+  text = record.text()
+  words: List<Text> = text.replace(",", "").words().map(word => "{word}")
+  var things = List<Text>()
+  if not kinds.has(words[0]) { things.push(words[0]) }
+  for at, word in words {
+    if kinds.has(word) { things.push("{word} {words[at + 1]}") }
+    if word == "by" { things.push(words[at + 1]) }
+  }
+
+  (hours, minutes) = record.time_text().cut(':')
+  time = hours.to_int().map(hour => hour * 60 + (minutes?.to_int() else panic("it has minutes")))
+  if wait_after(text, words) is some(wait) {
+    return Reading { time, uses: things[1..], readies: things[0], wait }
+  }
+
+  Reading { time, uses: if text.contains("probe") { [] } else { things }, readies: none, wait: 0 }
+}
+
+fn wait_after(text: Str, words: [Text]) -> Int? {
+  if text.contains("probe") {
+    degrees = words[4].trim_suffix("°C").to_int() else panic("it has a temperature")
+    return if degrees > -18 { 2 * (degrees + 18) } else { none }
+  }
+
+  phrases: List<(Text, Int)> = [
+    ("badge", 5),
+    ("signed for", 6),
+    ("filled", 10),
+    ("thaw", 8),
+    ("started up", 7),
+    ("started in Fryer", 4),
+    ("started in Grill", 6),
+    ("started in Oven", 12),
+  ]
+  for (phrase, minutes) in phrases {
+    if text.contains(phrase) { return minutes }
+  }
+
+  if not text.contains("switched on") { return none }
+  if words[0] == "Fryer" { 15 } else if words[0] == "Grill" { 10 } else { 20 }
+}
+
+// Each (earlier, later, wait) that the handbook asks for.
+fn waits(readings: [Reading]) -> List<(Int, Int, Int)> {
+  var found = List<(Int, Int, Int)>()
+  for earlier, first in readings {
+    thing = first.readies else continue
+    for later, second in readings {
+      if second.uses.has(thing) { found.push((earlier, later, first.wait)) }
+    }
+  }
+
+  found
+}
+
+// The fewest records that can't all be true, or none if there's no contradiction.
+pub fn smallest_contradiction(file: [Record]) -> Int? {
+  readings = file.map(read_record)
+  rules = waits(readings)
+
+  // How late each record is forced to be by any `count` records.
+  var forced = readings.map(reading => reading.time else 0)
+  for count in 2..=file.size {
+    var next = copy forced
+    for (earlier, later, wait) in rules { next[later] = max(next[later], forced[earlier] + wait) }
+    for at, reading in readings {
+      if reading.time is some(time) and next[at] > time { return count }
+    }
+
+    if next == forced { break }
+    forced = next
+  }
+
+  none
+}
+
+pub fn disagree(file: [Record]) -> Bool { smallest_contradiction(file) is not none }
+
+// Drops every record that the contradiction can do without, trying them in the order given.
+pub fn pared_down(file: [Record]) -> List<Record> {
+  var kept = copy file
+  for record in file {
+    rest = kept.filter(other => other != record)
+    if disagree(rest) { kept = rest }
+  }
+
+  kept
+}

@@ -1,0 +1,125 @@
+// Deals a case: an honest morning with one checklist entry falsified.
+import random { Rng }
+import ./chains { Chain }
+import ./forgery { Lie }
+import ./judge
+import ./morning
+import ./records { Minute, Record }
+import ./timeline
+
+pub const last_case = 6
+
+pub type CaseNumber = Int where 1 <= it <= last_case
+
+pub type Case {
+  // All that the player can see, in the order that it's listed.
+  pub readonly file: List<Record>,
+  // When each record's event really happened.
+  pub readonly true_times: List<Minute>,
+  pub readonly forged: Size,
+  // What the forged entry should have said.
+  pub readonly truth: Record,
+  // One of the shortest proofs.
+  pub readonly solution: List<Size>,
+}
+
+// `decoys` is how many innocent chains are as short of times as the guilty one.
+data Difficulty { staff: morning.StaffCount, foods: morning.FoodCount, decoys: Size }
+
+table difficulty(number: CaseNumber) -> Difficulty {
+  1    => Difficulty { staff: 4, foods: 1, decoys: 0 }
+  2    => Difficulty { staff: 5, foods: 1, decoys: 2 }
+  3    => Difficulty { staff: 6, foods: 2, decoys: 3 }
+  4    => Difficulty { staff: 6, foods: 2, decoys: 3 }
+  5    => Difficulty { staff: 7, foods: 3, decoys: 3 }
+  else => Difficulty { staff: 8, foods: 3, decoys: 3 }
+}
+
+// How many records the shortest proof has.
+pub fn chain_length(number: CaseNumber) -> Size { number + 1 }
+
+// The solution doesn't hang on a minute or two, which would feel like a quibble.
+const least_shortfall = 3
+
+const tries_per_morning = 30
+
+// The same seed and number always give the same case.
+pub fn deal(seed: u32, number: CaseNumber) -> Case {
+  var rng = random.stream(seed, number)
+  level = difficulty(number)
+  loop {
+    var log = morning.simulate_morning(edit rng, level.staff, level.foods)
+    rng.shuffle(edit log)  // The order in which it was made up would be a clue.
+    lie = Lie.all[rng.below(Lie.all.size)]
+    for _ in 0..tries_per_morning {
+      if try_lie(edit rng, log, lie, number) is some(dealt) { return dealt }
+    }
+  }
+}
+
+// Tells the lie in a random entry, and returns the case if its shortest proof has the right length.
+fn try_lie(edit rng: Rng, log: [Record], lie: Lie, number: CaseNumber) -> Case? {
+  truth = try rng.choice(log.filter(record => record.ledger() == :checklist))
+  entry = try forgery.falsify(edit rng, truth, lie, log)
+  var file = log.map(record => if record == truth { entry } else { as_written(record) })
+
+  length = chain_length(number)
+  candidates = chains.all_chains(file).filter(chain => chain.links.size == length)
+  guilty = try rng.choice(candidates.filter(chain => chain.shortfall >= least_shortfall))
+  decoys = rng.sample(candidates.filter(chain => not chain.is_broken()), difficulty(number).decoys)
+  hide_times(edit file, guilty, decoys)
+  if chains.shortest_broken(file)?.links.size != length { return none }
+
+  // Sorting comes last, so that a record's place in the list gives away no time that's hidden.
+  order = List.filled_by(file.size, at => Size(at)).sorted_by(at => filing_key(file[at]))
+  checked(Case {
+    file: order.map(at => file[at]),
+    true_times: order.map(at => morning.true_time(log[at])),
+    forged: order.find_where(at => log[at] == truth) else panic("the entry came from the log"),
+    truth,
+    solution: guilty.links.map(at => order.find(at) else panic("every record is filed")),
+  })
+}
+
+// With no badge, there's nothing to stamp the time.
+fn as_written(record: Record) -> Record {
+  if record.event is :let_in(_) { Record { ..record, time: none } } else { record }
+}
+
+// Rubs out the times in the middle of each chain, so that it has to be followed from end to end.
+fn hide_times(edit file: List<Record>, guilty: Chain, decoys: [Chain]) {
+  for at in guilty.middle() { file[at].time = none }
+  for decoy in decoys {
+    for at in decoy.middle() {
+      if not guilty.links.has(at) { file[at].time = none }
+    }
+  }
+}
+
+// Records are listed by ledger, then by the kind of job, and then by their written times.
+fn filing_key(record: Record) -> (Int, Int, Int) {
+  job = match record.event {
+    :passed(_) => 1
+    :stowed(_, _, _, _) => 2
+    :switched_on(_, _) => 3
+    :thawed(_, _, _) => 4
+    :cooked(_, _, _, _) => 5
+    :tasted(_, _) => 6
+    :floated(_) => 7
+    :badged_in(_) | :let_in(_) | :delivered(_, _) | :measured(_, _) | :sold(_, _, _) => 0
+  }
+
+  (Int(record.ledger()), job, record.time else records.last_minute)
+}
+
+fn checked(take dealt: Case) -> Case {
+  if not timeline.fits(dealt.true_times, dealt.file, dealt.forged) {
+    panic("honest records disagree")
+  }
+
+  if judge.judge(dealt.solution.map(at => dealt.file[at])) != :proof {
+    panic("a case has no proof")
+  }
+
+  dealt
+}

@@ -1,0 +1,58 @@
+import ./auditor
+
+fn lie_in(dealt: Case) -> Lie {
+  entry = dealt.file[dealt.forged]
+  if entry.signer != dealt.truth.signer { return :wrong_signer }
+  if entry.event != dealt.truth.event { return :wrong_thing }
+  if morning.true_time(entry) < morning.true_time(dealt.truth) { :too_early } else { :too_late }
+}
+
+fn check_case(seed: u32, number: CaseNumber) {
+  dealt = deal(seed, number)
+  entry = dealt.file[dealt.forged]
+  expect entry.ledger() == :checklist and entry != dealt.truth
+
+  // It can be solved from the words on the screen, with no shortcut, and only one entry is false.
+  expect auditor.smallest_contradiction(dealt.file) == number + 1
+  expect dealt.solution.size == number + 1
+  expect auditor.disagree(dealt.solution.map(at => dealt.file[at]))
+  expect not auditor.disagree(dealt.file.filter(record => record != entry))
+
+  // The player's own proof is accepted, whichever it is, and pinning everything isn't.
+  var shuffled = copy dealt.file, rng = random.new(seed)
+  rng.shuffle(edit shuffled)
+  expect judge.judge(auditor.pared_down(shuffled)) == :proof
+  expect judge.judge(dealt.file) is :cluttered(_)
+}
+
+test "every case of a tour is fair" {
+  set_time_limit(120s)
+  check_case(u32(each(0..8)), each(1..=last_case))
+}
+
+test "the first cases are fair, whatever the seed" (seed: u32) {
+  set_time_limit(120s)
+  check_case(seed, each(1, 2))
+}
+
+test "the judge and the model agree on whether any pins disagree" (seed: u32, picks: List<u8>) {
+  dealt = deal(seed, 2)
+  positions = Set.of(dealt.solution[seed % 2..] + picks.map(pick => Size(pick % dealt.file.size)))
+  pins = positions.map(at => dealt.file[at])
+  expect (judge.judge(pins) != :consistent) == auditor.disagree(pins)
+
+  // The relevant pins are exactly those on a broken chain.
+  broken = chains.all_chains(pins).filter(chain => chain.is_broken())
+  spare = pins.size - Set.of(broken.flat_map(chain => chain.links)).size
+  if not broken.is_empty() {
+    expect judge.judge(pins) == if spare == 0 { :proof } else { :cluttered(spare) }
+  }
+}
+
+test "a seed repeats its case, and another seed doesn't" {
+  expect deal(7, 3) == deal(7, 3) and deal(7, 3).file != deal(8, 3).file
+}
+
+test "managers tell every kind of lie" {
+  expect Set.of(List.filled_by(30, seed => lie_in(deal(u32(seed), 2)))).size == Lie.all.size
+}
