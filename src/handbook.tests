@@ -48,3 +48,12 @@ test "the player reads the numbers that the rules use" {
     each((Rule.staff, 5), (Rule.crates, 6), (Rule.bins, 10), (Rule.trays, 8), (Rule.tills, 7))
   expect rule.text().contains(" {minutes} minutes")
 }
+
+test "a record needs all that it names, apart from what it starts or measures" (record: Record) {
+  for at, thing in record.things() {
+    is_subject = at == 0 and (start_of(record) is not none or record.event is :measured(_, _))
+    expect is_subject or needs(record, thing)
+  }
+
+  if start_of(record) is some(start) { expect record.things()[0] == start.thing }
+}

@@ -121,3 +121,32 @@ pub fn Record.text(self) -> Text {
 
   if @signer is some(signer) { "{what} by {signer.title}" } else { what }
 }
+
+// Everything that the record names, in the order that its text does.
+pub fn Record.things(self) -> List<Thing> {
+  var named: List<Thing> = match @event {
+    :badged_in(person) | :let_in(person) => [:person(person)]
+    :delivered(food, crate) => [:crate(food, crate)]
+    :measured(freezer, _) | :passed(freezer) => [:freezer(freezer)]
+    :switched_on(food, appliance) => [:appliance(food, appliance)]
+    :floated(till) => [:till(till)]
+    :stowed(food, crate, freezer, bin) => [:bin(food, bin), :crate(food, crate), :freezer(freezer)]
+    :thawed(food, bin, tray) => [:tray(food, tray), :bin(food, bin)]
+    :cooked(food, tray, appliance, batch) => [
+      :batch(food, batch),
+      :appliance(food, appliance),
+      :tray(food, tray),
+    ]
+    :tasted(food, batch) => [:batch(food, batch)]
+    :sold(food, batch, till) => [:batch(food, batch), :till(till)]
+  }
+
+  if @signer is some(signer) { named.push(:person(signer)) }
+  named
+}
+
+// A record's short name, such as C12 for the twelfth entry of the checklist.
+pub fn reference(file: [Record], at: Size) -> Text {
+  ledger = file[at].ledger()
+  "{ledger.letter}{file[..at].count(record => record.ledger() == ledger) + 1}"
+}

@@ -13,3 +13,7 @@ test "a record reads as a sentence" {
 test "every record fits on a row of an 80-column screen" (record: Record) {
   expect record.text().char_count() <= 56
 }
+
+test "a record names each of its things" (record: Record) {
+  expect record.things().all(thing => record.text().contains(thing.title()))
+}

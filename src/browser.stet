@@ -1,0 +1,96 @@
+// Which records are listed: filters, links, and the way back.
+import ./handbook
+import ./records { Ledger, Minute, Record, Thing }
+
+// Something that the player can follow from one record to others.
+pub type Link = thing(Thing) | around(Minute)
+
+// A link to a time lists the records within this many minutes of it.
+pub const nearby_minutes = 10
+
+pub data Filter {
+  ledger: Ledger? = none,
+  link: Link? = none,
+  search: Text = "",
+  is_by_time: Bool = false,
+}
+
+// `row` is the cursor's place among the records that are listed.
+pub data Place { filter: Filter = Filter {}, row: Size = 0 }
+
+pub type Browser { pub readonly place: Place = Place {}, pub readonly trail: List<Place> = [] }
+
+pub fn Browser.new() -> Browser { Browser {} }
+
+pub fn links_of(record: Record) -> List<Link> {
+  var links = record.things().map(thing => Link.thing(thing))
+  if record.time is some(time) { links.push(:around(time)) }
+  links
+}
+
+pub fn Link.title(self) -> Text {
+  match self {
+    :thing(thing) => thing.title()
+    :around(time) => "Near {records.clock(time)}"
+  }
+}
+
+pub fn Link.reaches(self, record: Record) -> Bool {
+  match self {
+    :thing(thing) => record.things().has(thing)
+    :around(center) => record.time is some(time) and (time - center).abs() <= nearby_minutes
+  }
+}
+
+// A search lists the records whose rows have all of its words.
+fn Filter.admits(self, file: [Record], at: Size) -> Bool {
+  record = file[at]
+  if @ledger is some(ledger) and record.ledger() != ledger { return false }
+  if @link is some(link) and not link.reaches(record) { return false }
+  if @search.is_blank() { return true }
+
+  row = "{records.reference(file, at)} {record.time_text()} {record.text()}".lower_ascii()
+  @search.lower_ascii().words().all(word => row.contains(word))
+}
+
+// A thing's own origin comes before the records that use it. Records with no time come last.
+fn Filter.rank(self, record: Record) -> Int {
+  if @is_by_time or @link is some(:around(_)) { return record.time else records.last_minute + 1 }
+  if @link is some(:thing(thing)) and handbook.needs(record, thing) { 1 } else { 0 }
+}
+
+// The positions in `file` of the records that are listed, in order.
+pub fn Browser.rows(self, file: [Record]) -> List<Size> {
+  filter = @place.filter
+  admitted = List.filled_by(file.size, at => Size(at)).filter(at => filter.admits(file, at))
+  admitted.sorted_by(at => filter.rank(file[at]))
+}
+
+// The position in `file` of the record under the cursor, or none if nothing is listed.
+pub fn Browser.selected(self, file: [Record]) -> Size? { @rows(file).get(@place.row) }
+
+pub fn Browser.move_to(edit self, row: Size) { @place.row = row }
+
+// The cursor stays on its record if that's still listed.
+pub fn Browser.refilter(edit self, file: [Record], take filter: Filter) {
+  before = @selected(file)
+  @place = Place { filter }
+  if before is some(at) and @rows(file).find(at) is some(row) { @place.row = row }
+}
+
+// Lists all that the link reaches, with the cursor on the first record but the one that it was on.
+pub fn Browser.follow(edit self, file: [Record], link: Link) {
+  before = @selected(file)
+  @trail.push(replace(edit @place, Place { filter: Filter { link } }))
+  if @rows(file).find_where(at => at != before) is some(row) { @place.row = row }
+}
+
+// Goes back to where the last link was followed from.
+pub fn Browser.back(edit self) {
+  if @trail.pop() is some(place) { @place = place }
+}
+
+pub fn Browser.show_all(edit self, file: [Record]) {
+  @trail.clear()
+  @refilter(file, Filter {})
+}

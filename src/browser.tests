@@ -1,0 +1,54 @@
+const file = [
+  Record { event: :switched_on(:fries, 1), signer: :mara, time: 370 },
+  Record { event: :cooked(:fries, 33, 1, 44), signer: :gus },
+  Record { event: :badged_in(:mara), time: 360 },
+  Record { event: :badged_in(:gus), time: 359 },
+  Record { event: :sold(:fries, 44, 1), signer: :mara, time: 380 },
+]
+
+fn listed(filter: Filter) -> List<Size> { Browser { place: Place { filter } }.rows(file) }
+
+test "records are filtered by ledger and by words, and sorted by time" {
+  expect listed(Filter {}) == [0, 1, 2, 3, 4]
+  expect listed(Filter { ledger: :staff }) == [2, 3]
+  expect listed(Filter { search: " MARA fry" }) == [0]
+  expect listed(Filter { search: "s2" }) == [3] and listed(Filter { search: "--:--" }) == [1]
+  expect listed(Filter { ledger: :staff, search: "gus" }) == [3]
+  expect listed(Filter { search: "é" }).is_empty()
+  expect listed(Filter { is_by_time: true }) == [3, 2, 0, 4, 1]
+}
+
+test "a link lists a thing's origin first, or the records within ten minutes" {
+  expect listed(Filter { link: :thing(:person(:mara)) }) == [2, 0, 4]
+  expect listed(Filter { link: :around(370) }) == [2, 0, 4]
+}
+
+test "links lead along a chain in both directions, and back again" {
+  var browser = Browser.new()
+  browser.follow(file, :thing(:appliance(:fries, 1)))
+  expect browser.selected(file) == 1
+  browser.follow(file, :thing(:person(:gus)))
+  expect browser.selected(file) == 3
+  browser.back()
+  expect browser.selected(file) == 1
+  browser.back()
+  browser.back()
+  expect browser == Browser.new()
+}
+
+test "the cursor stays on its record while that's listed" {
+  var browser = Browser.new()
+  browser.move_to(3)
+  browser.refilter(file, Filter { ledger: :staff })
+  expect browser.selected(file) == 3
+  browser.refilter(file, Filter { ledger: :receipts })
+  expect browser.selected(file) == 4
+  browser.refilter(file, Filter { ledger: :freezers })
+  expect browser.selected(file) is none
+}
+
+test "every record can be listed again" (place: Place, trail: List<Place>) {
+  var browser = Browser { place, trail }
+  browser.show_all(file)
+  expect browser.rows(file) == [0, 1, 2, 3, 4]
+}
