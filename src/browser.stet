@@ -85,7 +85,13 @@ pub fn Browser.follow(edit self, file: [Record], link: Link) {
   if @rows(file).find_where(at => at != before) is some(row) { @place.row = row }
 }
 
-// Goes back to where the last link was followed from.
+// A search covers the whole ledger, whatever link was being followed.
+pub fn Browser.begin_search(edit self, file: [Record]) {
+  @trail.push(@place)
+  @refilter(file, Filter { ..@place.filter, link: none, search: "" })
+}
+
+// Goes back to where the last link was followed from, or the last search began.
 pub fn Browser.back(edit self) {
   if @trail.pop() is some(place) { @place = place }
 }

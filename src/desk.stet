@@ -1,0 +1,169 @@
+// The screen on which the player browses the records.
+import extra/term_ui as ui
+import extra/tui { Style }
+import ./app { App }
+import ./browser { Filter, Link }
+import ./handbook
+import ./look { run }
+import ./records { Ledger, Record, Thing }
+
+// A record names four things at most, and a time.
+const link_keys: [Char; 5] = ['1', '2', '3', '4', '5']
+
+pub fn show(edit app: App) {
+  ledger_tabs(app.browser.place.filter.ledger)
+  record_list(edit app)
+  link_panel(app)
+  if app.is_searching { return search_box(edit app) }
+
+  look.key_row([
+    ("↑↓", "move"),
+    ("←→", "ledger"),
+    ("1-5", "follow"),
+    ("Esc", "back"),
+    ("/", "search"),
+    ("s", "sort"),
+    ("x", "show all"),
+  ])
+  browsing_keys(edit app)
+}
+
+fn tabs() -> List<Ledger?> {
+  var all: List<Ledger?> = [none]
+  for ledger in Ledger.all { all.push(ledger) }
+  all
+}
+
+fn ledger_tabs(current: Ledger?) {
+  look.line(tabs().map(tab => {
+    style = if tab == current {
+      Style { color: :cyan, bold: true, underline: true }
+    } else {
+      look.muted
+    }
+
+    title = tab?.title else "All"
+    run(if tab == current { " [{title}]" } else { "  {title} " }, style)
+  }))
+}
+
+fn record_list(edit app: App) {
+  file = app.dealt.file
+  rows = app.browser.rows(file)
+  ui.panel("{list_title(app)} · {rows.size} of {file.size}", height: :fill, () => {
+    if rows.is_empty() {
+      return ui.label(" No records match. Press x to show them all.", style: look.muted)
+    }
+
+    row = ui.list("records", rows.size, app.browser.place.row, takes_focus: false, item => {
+      look.line([run(" ")] + look.record_runs(file, rows[item]))
+    })
+
+    app.browser.move_to(row)
+  })
+}
+
+// Names the last few links that were followed, and the other filters.
+fn list_title(app: App) -> Text {
+  filter = app.browser.place.filter
+  var steps = app.browser.trail.last_items(2).filter_map(place => place.filter.link?.title())
+  steps.push(filter.link?.title() else "Records")
+  var title = steps.join(" › ")
+  if not filter.search.is_blank() { title += " · with “{filter.search}”" }
+  if filter.is_by_time { title += " · by time" }
+  title
+}
+
+fn link_panel(app: App) {
+  file = app.dealt.file
+  selected = app.browser.selected(file)
+  title = if selected is some(at) { "Links from {records.reference(file, at)}" } else { "Links" }
+  ui.panel(title, height: :fixed(link_keys.size + 2), () => {
+    at = selected else return
+    for index, link in browser.links_of(file[at]) {
+      look.line([
+        run(" {link_keys[index]} ", look.key_style),
+        run(link.title().pad_end(12), look.strong),
+        run(link_note(file, at, link)),
+      ])
+    }
+  })
+}
+
+// What the handbook makes of a link, or else how many records it leads to.
+fn link_note(file: [Record], at: Size, link: Link) -> Text {
+  record = file[at]
+  others = (file.count(other => link.reaches(other)) - 1).with_noun("other record", "other records")
+  :thing(thing) = link else return "{others} within {browser.nearby_minutes} min"
+  rule = "(rule {handbook.rule_for(thing).number()})"
+  if handbook.start_of(record) is some(start) and start.thing == thing {
+    return "→ not ready until {start.wait} min after this {rule}"
+  }
+
+  if handbook.needs(record, thing) and origin_of(file, thing) is some((origin, wait)) {
+    when = if file[origin].time is some(time) { "at {records.clock(time)}" } else { "with no time" }
+    return "← not ready until {wait} min after {records.reference(file, origin)} {when} {rule}"
+  }
+
+  "in {others}"
+}
+
+// The record that started getting this thing ready, and its wait. Of a freezer's warm readings, the
+// last says the most.
+fn origin_of(file: [Record], thing: Thing) -> (Size, handbook.Wait)? {
+  for at, record in reverse file {
+    if handbook.start_of(record) is some(start) and start.thing == thing { return (at, start.wait) }
+  }
+
+  none
+}
+
+fn search_box(edit app: App) {
+  var filter = copy app.browser.place.filter
+  ui.row(() => {
+    ui.label(" Search: ", style: look.key_style)
+    ui.autofocus("search")
+    placeholder = "a name, a thing or a time. Enter keeps it, and Esc clears it"
+    if ui.text_input("search", edit filter.search, placeholder: placeholder) {
+      app.is_searching = false
+    }
+  })
+
+  if filter != app.browser.place.filter { app.browser.refilter(app.dealt.file, filter) }
+  if ui.is_pressed(:escape) {
+    app.is_searching = false
+    app.browser.back()
+  }
+}
+
+fn browsing_keys(edit app: App) {
+  file = app.dealt.file
+  filter = copy app.browser.place.filter
+  if ui.is_pressed(:right) or ui.is_pressed(:tab) { turn_tab(edit app, 1) }
+  if ui.is_pressed(:left) or ui.is_pressed(:tab, mods: :shift) { turn_tab(edit app, -1) }
+  if ui.is_pressed(:char('x')) { app.browser.show_all(file) }
+  if ui.is_pressed(:escape) or ui.is_pressed(:backspace) { app.browser.back() }
+  if ui.is_pressed(:char('/')) {
+    app.is_searching = true
+    app.browser.begin_search(file)
+  }
+
+  if ui.is_pressed(:char('s')) {
+    app.browser.refilter(file, Filter { ..filter, is_by_time: not filter.is_by_time })
+  }
+
+  at = app.browser.selected(file) else return
+  for index, link in browser.links_of(file[at]) {
+    if ui.is_pressed(:char(link_keys[index])) { app.browser.follow(file, link) }
+  }
+}
+
+fn turn_tab(edit app: App, step: Int) {
+  all = tabs()
+  filter = app.browser.place.filter
+  current = all.find(filter.ledger) else panic("every ledger has a tab")
+  app.browser.refilter(app.dealt.file, Filter {
+    ..filter,
+    ledger: all[(current + step).floor_mod(all.size)],
+  })
+}
