@@ -1,0 +1,43 @@
+// The player's work on one case: their pins, and whether they've closed it.
+import ./cases { Case }
+import ./judge { Verdict }
+import ./records { Record }
+
+pub const max_stars = 5
+
+pub type Stars = Int where 1 <= it <= max_stars
+
+pub type Audit {
+  pub readonly dealt: Case,
+  // Positions in the case's file, in the order that they were pinned.
+  pub readonly pins: List<Size> = [],
+  pub readonly stars: Stars = max_stars,
+  pub readonly is_closed: Bool = false,
+}
+
+pub fn Audit.new(take dealt: Case) -> Audit { Audit { dealt } }
+
+pub fn Audit.pinned(self) -> List<Record> { @pins.map(at => @dealt.file[at]) }
+
+// The pins of a closed case are its proof, so they stay as they are.
+pub fn Audit.toggle_pin(edit self, at: Size) {
+  require at < @dealt.file.size
+
+  if @is_closed { return }
+  if @pins.has(at) { @pins.retain(pin => pin != at) } else { @pins.push(at) }
+}
+
+pub fn Audit.unpin_all(edit self) {
+  if not @is_closed { @pins.clear() }
+}
+
+pub fn Audit.accuse(edit self) -> Verdict {
+  verdict = judge.judge(@pinned())
+  if verdict == :proof { @is_closed = true } else { @lose_star() }
+  verdict
+}
+
+// Closing a case is always worth one star.
+fn Audit.lose_star(edit self) {
+  if @stars > 1 { @stars -= 1 }
+}

@@ -1,0 +1,29 @@
+fn solved_but_for_one() -> Audit {
+  var audit = Audit.new(cases.deal(1, 3))
+  for at in copy audit.dealt.solution[1..] { audit.toggle_pin(at) }
+  audit
+}
+
+test "a second press takes a pin out" {
+  var audit = Audit.new(cases.deal(1, 1))
+  for at in [4, 2, 9, 2] { audit.toggle_pin(at) }
+  expect audit.pins == [4, 9]
+  audit.unpin_all()
+  expect audit.pins.is_empty()
+}
+
+test "a refused proof costs a star, down to the last, and keeps its pins" {
+  var audit = solved_but_for_one()
+  expect audit.accuse() == :consistent and audit.stars == 4
+  for _ in 0..9 { _ = audit.accuse() }
+  expect audit.stars == 1 and audit.pins.size == 3 and not audit.is_closed
+}
+
+test "a proof closes the case, and its pins then stay" {
+  var audit = solved_but_for_one()
+  audit.toggle_pin(audit.dealt.solution[0])
+  expect audit.accuse() == :proof and audit.is_closed and audit.stars == 5
+  audit.toggle_pin(0)
+  audit.unpin_all()
+  expect audit.pins.size == 4
+}
