@@ -14,17 +14,18 @@ pub fn show(edit app: App) {
   ledger_tabs(app.browser.place.filter.ledger)
   record_list(edit app)
   link_panel(app)
+  if app.notice.is_empty() { pin_summary(app) } else { look.notice(app.notice) }
   if app.is_searching { return search_box(edit app) }
 
   look.key_row([
-    ("↑↓", "move"),
-    ("←→", "ledger"),
+    ("Space", "pin"),
     ("1-5", "follow"),
     ("Esc", "back"),
     ("/", "search"),
-    ("s", "sort"),
-    ("x", "show all"),
+    ("b", "board"),
+    ("a", "accuse"),
   ])
+  pinning_keys(edit app)
   browsing_keys(edit app)
 }
 
@@ -48,7 +49,7 @@ fn ledger_tabs(current: Ledger?) {
 }
 
 fn record_list(edit app: App) {
-  file = app.dealt.file
+  file = app.audit.dealt.file
   rows = app.browser.rows(file)
   ui.panel("{list_title(app)} · {rows.size} of {file.size}", height: :fill, () => {
     if rows.is_empty() {
@@ -56,7 +57,8 @@ fn record_list(edit app: App) {
     }
 
     row = ui.list("records", rows.size, app.browser.place.row, takes_focus: false, item => {
-      look.line([run(" ")] + look.record_runs(file, rows[item]))
+      mark = if app.audit.pins.has(rows[item]) { "● " } else { "  " }
+      look.line([run(mark, look.pinned)] + look.record_runs(file, rows[item]))
     })
 
     app.browser.move_to(row)
@@ -75,7 +77,7 @@ fn list_title(app: App) -> Text {
 }
 
 fn link_panel(app: App) {
-  file = app.dealt.file
+  file = app.audit.dealt.file
   selected = app.browser.selected(file)
   title = if selected is some(at) { "Links from {records.reference(file, at)}" } else { "Links" }
   ui.panel(title, height: :fixed(link_keys.size + 2), () => {
@@ -118,6 +120,21 @@ fn origin_of(file: [Record], thing: Thing) -> (Size, handbook.Wait)? {
   none
 }
 
+fn pin_summary(app: App) {
+  names = app.audit.pins.map(at => records.reference(app.audit.dealt.file, at))
+  if names.is_empty() { return ui.label(" Nothing is pinned.", style: look.muted) }
+  look.line([run(" Pinned: ", look.muted), run(names.join(" "), look.pinned)])
+}
+
+fn pinning_keys(edit app: App) {
+  if app.browser.selected(app.audit.dealt.file) is some(at) and ui.is_pressed(:char(' ')) {
+    app.audit.toggle_pin(at)
+  }
+
+  if ui.is_pressed(:char('b')) { app.page = :board }
+  if ui.is_pressed(:char('a')) { app.accuse() }
+}
+
 fn search_box(edit app: App) {
   var filter = copy app.browser.place.filter
   ui.row(() => {
@@ -129,7 +146,7 @@ fn search_box(edit app: App) {
     }
   })
 
-  if filter != app.browser.place.filter { app.browser.refilter(app.dealt.file, filter) }
+  if filter != app.browser.place.filter { app.browser.refilter(app.audit.dealt.file, filter) }
   if ui.is_pressed(:escape) {
     app.is_searching = false
     app.browser.back()
@@ -137,12 +154,12 @@ fn search_box(edit app: App) {
 }
 
 fn browsing_keys(edit app: App) {
-  file = app.dealt.file
+  file = app.audit.dealt.file
   filter = copy app.browser.place.filter
   if ui.is_pressed(:right) or ui.is_pressed(:tab) { turn_tab(edit app, 1) }
   if ui.is_pressed(:left) or ui.is_pressed(:tab, mods: :shift) { turn_tab(edit app, -1) }
   if ui.is_pressed(:char('x')) { app.browser.show_all(file) }
-  if ui.is_pressed(:escape) or ui.is_pressed(:backspace) { app.browser.back() }
+  if look.is_back_pressed() { app.browser.back() }
   if ui.is_pressed(:char('/')) {
     app.is_searching = true
     app.browser.begin_search(file)
@@ -162,7 +179,7 @@ fn turn_tab(edit app: App, step: Int) {
   all = tabs()
   filter = app.browser.place.filter
   current = all.find(filter.ledger) else panic("every ledger has a tab")
-  app.browser.refilter(app.dealt.file, Filter {
+  app.browser.refilter(app.audit.dealt.file, Filter {
     ..filter,
     ledger: all[(current + step).floor_mod(all.size)],
   })

@@ -1,6 +1,7 @@
 // The colors, and the pieces that several screens share.
 import extra/term_ui as ui
 import extra/tui { Color, Run, Style }
+import ./audit { Stars }
 import ./records { Ledger, Record }
 
 pub const plain = Style {}
@@ -8,6 +9,9 @@ pub const muted = Style { dim: true }
 pub const strong = Style { bold: true }
 pub const key_style = Style { color: :cyan, bold: true }
 pub const praise = Style { color: :green }
+pub const alarm = Style { color: :red, bold: true }
+pub const pinned = Style { color: :yellow, bold: true }
+pub const banner = Style { color: :white, background: :red, bold: true }
 
 table ledger_color(ledger: Ledger) -> Color {
   :checklist  => :green
@@ -37,3 +41,9 @@ pub fn record_runs(file: [Record], at: Size) -> List<Run> {
 pub fn key_row(keys: [(Str, Str)]) {
   line(keys.flat_map(((key, action)) => [run(" {key}", key_style), run(" {action} ")]))
 }
+
+pub fn notice(text: Str) { ui.label(" {text}", style: pinned) }
+
+pub fn stars(count: Stars) -> Text { "★".repeat(count) + "☆".repeat(audit.max_stars - count) }
+
+pub fn is_back_pressed() -> Bool { ui.is_pressed(:escape) or ui.is_pressed(:backspace) }

@@ -1,5 +1,6 @@
 // A Session runs the view with no terminal.
 import extra/tui { Frame }
+import ./records
 
 const down = "\x1b[B"
 const right = "\x1b[C"
@@ -23,6 +24,12 @@ fn Player.press(edit self, keys: Str) -> Text {
 }
 
 fn Player.cursor_row(edit self) -> Text { ui.highlighted_text(@frame()) }
+
+fn Player.pin(edit self, at: Size) -> Text { @press("x\x1b[H" + down.repeat(at) + " ") }
+
+fn Player.pin_solution(edit self) {
+  for at in copy @game.audit.dealt.solution { _ = @pin(at) }
+}
 
 test "the links say what the handbook asks of the selected record" {
   var player = Player.new()
@@ -54,4 +61,38 @@ test "a search takes every letter, and can be kept or cleared" {
   expect player.press(escape).contains("32 of 32")
   expect player.press("2/fryer\r").contains("with “fryer” · 5 of 32")
   expect player.press(escape).contains("╭ Kofi · ")
+}
+
+test "pins show in the list, and come off on the board" {
+  var player = Player.new()
+  screen = player.press(" 2 ")
+  expect screen.contains("● S1 ") and screen.contains("Pinned: C1 S1")
+  expect player.press("b").contains("Kofi needs 5 min after S1 (rule 1): 05:13 at best")
+  expect player.press(" " + escape).contains("Pinned: C1\n")
+  expect player.press("bcb").contains("Nothing is pinned")
+}
+
+test "a refusal says why, until the next key" {
+  var player = Player.new()
+  expect player.press(" a").contains("Pin at least two") and player.game.audit.stars == 5
+  screen = player.press("2 a")
+  expect screen.contains("could all be true") and screen.contains("★★★★☆")
+  expect not player.press(down).contains("Refused")
+}
+
+test "the board marks the broken rule only once the case is closed" {
+  var player = Player.new(each(1..=cases.last_case))
+  player.pin_solution()
+  expect not player.press("b").contains("✗")
+  forged = records.reference(player.game.audit.dealt.file, player.game.audit.dealt.forged)
+  expect player.press("a").contains("The false entry is {forged}.")
+  expect player.press("\x1b[F").contains("min too late")
+}
+
+test "a proof is refused until its irrelevant pin is gone" {
+  var player = Player.new(2)
+  player.pin_solution()
+  _ = player.pin(0)
+  expect player.press("a").contains("1 pin is irrelevant")
+  expect player.press(" a").contains("Case closed")
 }
