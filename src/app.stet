@@ -1,16 +1,24 @@
 // The state of the game. This module knows nothing about the screen.
-import ./audit { Audit }
+import ./audit { Audit, Stars }
 import ./browser { Browser }
 import ./cases { CaseNumber }
 
-pub type Page = desk | board | closed
+pub type Page = briefing | desk | board | closed | report
+
+// Something that the player reads on top of the page.
+pub type Leaflet = handbook | keys
+
+pub data Result { number: CaseNumber, stars: Stars }
 
 pub data App {
   seed: u32,
   number: CaseNumber,
   audit: Audit,
+  // The cases of this tour that the player has left behind.
+  results: List<Result> = [],
   browser: Browser = Browser.new(),
-  page: Page = :desk,
+  page: Page = :briefing,
+  leaflet: Leaflet? = none,
   is_searching: Bool = false,
   board_row: Size = 0,
   // The answer to the player's last key, if it needs one.
@@ -35,3 +43,15 @@ pub fn App.accuse(edit self) {
       "Refused: something's wrong here, but {count.with_noun("pin is", "pins are")} irrelevant."
   }
 }
+
+// Leaves a closed case, for the next one or for the report that ends the tour.
+pub fn App.move_on(edit self) {
+  @results.push(Result { number: @number, stars: @audit.stars })
+  if @number == cases.last_case {
+    @page = :report
+  } else {
+    self = App { ..App.new(@seed, @number + 1), results: @results }
+  }
+}
+
+pub fn App.start_new_tour(edit self) { self = App.new(@seed +% 1, 1) }

@@ -17,6 +17,7 @@ pub type Case {
   // When each record's event really happened.
   pub readonly true_times: List<Minute>,
   pub readonly forged: Size,
+  pub readonly lie: Lie,
   // What the forged entry should have said.
   pub readonly truth: Record,
   // One of the shortest proofs.
@@ -76,6 +77,7 @@ fn try_lie(edit rng: Rng, log: [Record], lie: Lie, number: CaseNumber) -> Case? 
     file: order.map(at => file[at]),
     true_times: order.map(at => morning.true_time(log[at])),
     forged: order.find_where(at => log[at] == truth) else panic("the entry came from the log"),
+    lie,
     truth,
     solution: guilty.links.map(at => order.find(at) else panic("every record is filed")),
   })

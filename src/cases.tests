@@ -10,7 +10,7 @@ fn lie_in(dealt: Case) -> Lie {
 fn check_case(seed: u32, number: CaseNumber) {
   dealt = deal(seed, number)
   entry = dealt.file[dealt.forged]
-  expect entry.ledger() == :checklist and entry != dealt.truth
+  expect entry.ledger() == :checklist and entry != dealt.truth and lie_in(dealt) == dealt.lie
 
   // It can be solved from the words on the screen, with no shortcut, and only one entry is false.
   expect auditor.smallest_contradiction(dealt.file) == number + 1

@@ -21,9 +21,10 @@ pub fn show(edit app: App) {
     ("Space", "pin"),
     ("1-5", "follow"),
     ("Esc", "back"),
-    ("/", "search"),
     ("b", "board"),
     ("a", "accuse"),
+    ("h", "handbook"),
+    ("?", "keys"),
   ])
   pinning_keys(edit app)
   browsing_keys(edit app)

@@ -8,6 +8,7 @@ pub const plain = Style {}
 pub const muted = Style { dim: true }
 pub const strong = Style { bold: true }
 pub const key_style = Style { color: :cyan, bold: true }
+pub const speech = Style { italic: true }
 pub const praise = Style { color: :green }
 pub const alarm = Style { color: :red, bold: true }
 pub const pinned = Style { color: :yellow, bold: true }

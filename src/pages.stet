@@ -1,26 +1,141 @@
 // The screens that are only read.
 import extra/term_ui as ui
 import ./app { App }
+import ./audit
 import ./board
+import ./cases
+import ./handbook { Rule }
 import ./look { run }
 import ./records
+import ./story
 import ./workings
+
+// A page that scrolls if the terminal is too small for it.
+fn sheet(title: Str, children: fn()) {
+  ui.panel(
+    title,
+    height: :fill,
+    () => ui.scroll(title, () => ui.column(padding: (1, 0), children: children)),
+  )
+}
+
+fn blank() { ui.label("") }
+
+fn quote(speaker: Str, words: Str) {
+  ui.styled_text([run("{speaker}: ", look.strong), run("“{words}”", look.speech)])
+}
+
+pub fn briefing(edit app: App) {
+  branch = story.branch(app.seed, app.number)
+  sheet("The Too Perfect Checklist", () => {
+    blank()
+    ui.text("{story.chain_name}, {branch.place}", style: look.pinned)
+    ui.text(
+      "This branch claims a flawless morning. You're the franchise auditor, and you doubt it."
+    )
+    blank()
+    quote(branch.manager, branch.boast)
+    blank()
+    ui.text(
+      "One entry in the opening checklist is false. Every other record is true. Pin the records "
+        + "that can't all be right by the handbook, and nothing else, and then accuse."
+    )
+    blank()
+    ui.text(
+      "The shortest proof here takes {cases.chain_length(app.number)} records.",
+      style: look.strong,
+    )
+    if app.number > 1 {
+      ui.text(
+        "A record with no time (--:--) still had to wait its turn, so add up the waits from one written time to the next."
+      )
+    }
+  })
+
+  look.key_row([("Enter", "open the records"), ("h", "handbook"), ("?", "keys"), ("q", "quit")])
+  if ui.is_pressed(:enter) { app.page = :desk }
+}
+
+pub fn rules() {
+  sheet("{story.chain_name} Opening Handbook", () => {
+    for rule in Rule.all {
+      ui.row(() => {
+        ui.label("{rule.number()} {rule.title}", style: look.strong, width: :fixed(14))
+        ui.text(rule.text(), width: :fill)
+      })
+    }
+
+    blank()
+    ui.text(
+      "Waiting longer is always allowed. Only a record can show who did a job, or with what, so a "
+        + "proof has to pin every link.",
+      style: look.muted,
+    )
+  })
+}
+
+const key_guide: List<(Text, Text)> = [
+  ("↑ ↓", "Move. Page Up, Page Down, Home and End go further"),
+  ("← →", "Show one ledger, or all of them"),
+  ("/", "Search for words"),
+  ("s", "Sort by time, or by ledger again"),
+  ("1-5", "Follow a link to a person, a thing or a time"),
+  ("Esc", "Go back"),
+  ("x", "Show all the records again"),
+  ("Space", "Pin or unpin a record"),
+  ("b", "Open the pinboard, which adds up the waits for you"),
+  ("a", "Accuse, with the pins as your proof. A refusal costs a star"),
+  ("h", "Read the handbook"),
+  ("q", "Quit"),
+]
+
+pub fn keys() {
+  sheet("Keys", () => {
+    for (key, action) in key_guide {
+      look.line([run(key.pad_end(8), look.key_style), run(action)])
+    }
+  })
+}
 
 pub fn closed(edit app: App) {
   dealt = app.audit.dealt
-  ui.panel("Case closed", height: :fill, () => ui.scroll("closed", () => {
+  (entry, truth) = (dealt.file[dealt.forged], dealt.truth)
+  sheet("Case closed", () => {
+    ui.label("The false entry is {records.reference(dealt.file, dealt.forged)}.", style: look.alarm)
+    look.line([run("It says   ", look.muted), run("{entry.time_text()} {entry.text()}")])
     look.line([
-      run(" The false entry is {records.reference(dealt.file, dealt.forged)}.", look.alarm),
+      run("In truth  ", look.muted),
+      run("{truth.time_text()} {truth.text()}", look.praise),
     ])
-    entry = dealt.file[dealt.forged]
-    look.line([run(" It says   ", look.muted), run("{entry.time_text()} {entry.text()}")])
-    look.line([
-      run(" In truth  ", look.muted),
-      run("{dealt.truth.time_text()} {dealt.truth.text()}", look.praise),
-    ])
-    ui.separator()
+    quote(story.branch(app.seed, app.number).manager, story.confession(dealt.lie))
+    blank()
     for working in workings.work_out(dealt.file, app.audit.pins) { board.pin(app.audit, working) }
-  }))
+  })
 
-  look.key_row([("↑↓", "scroll"), ("q", "quit")])
+  next = if app.number < cases.last_case { "next branch" } else { "your report" }
+  look.key_row([("Enter", next), ("↑↓", "scroll"), ("h", "handbook"), ("q", "quit")])
+  if ui.is_pressed(:enter) { app.move_on() }
+}
+
+pub fn report(edit app: App) {
+  total = app.results.sum(result => result.stars)
+  sheet("Report to head office", () => {
+    blank()
+    for result in app.results {
+      place = story.branch(app.seed, result.number).place
+      look.line([
+        run("{result.number}  {place.pad_end(24)}"),
+        run(look.stars(result.stars), look.pinned),
+      ])
+    }
+
+    blank()
+    ui.text(
+      "Not one flawless morning. You earned {total} of {app.results.size * audit.max_stars} stars."
+    )
+    ui.text("Head office names you {story.rank(total / app.results.size)}.", style: look.praise)
+  })
+
+  look.key_row([("Enter", "start a new tour"), ("q", "quit")])
+  if ui.is_pressed(:enter) { app.start_new_tour() }
 }

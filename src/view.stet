@@ -1,11 +1,12 @@
 // Chooses the screen, and has the header and the keys that all screens share.
 import extra/term_ui as ui
-import ./app { App }
+import ./app { App, Leaflet }
 import ./board
 import ./cases
 import ./desk
 import ./look
 import ./pages
+import ./story
 
 pub fn show(edit app: App) {
   ui.intercept_keys(_ => {
@@ -14,18 +15,40 @@ pub fn show(edit app: App) {
   })
 
   header(app)
+  if app.leaflet is some(leaflet) { show_leaflet(edit app, leaflet) } else { show_page(edit app) }
+  if ui.is_pressed(:char('h')) { toggle_leaflet(edit app, :handbook) }
+  if ui.is_pressed(:char('?')) { toggle_leaflet(edit app, :keys) }
+  if ui.is_pressed(:char('q')) { ui.quit() }
+}
+
+fn show_page(edit app: App) {
   match app.page {
+    :briefing => pages.briefing(edit app)
     :desk => desk.show(edit app)
     :board => board.show(edit app)
     :closed => pages.closed(edit app)
+    :report => pages.report(edit app)
+  }
+}
+
+fn show_leaflet(edit app: App, leaflet: Leaflet) {
+  match leaflet {
+    :handbook => pages.rules()
+    :keys => pages.keys()
   }
 
-  if ui.is_pressed(:char('q')) { ui.quit() }
+  look.key_row([("Esc", "back"), ("↑↓", "scroll")])
+  if look.is_back_pressed() or ui.is_pressed(:enter) { app.leaflet = none }
+}
+
+fn toggle_leaflet(edit app: App, leaflet: Leaflet) {
+  app.leaflet = if app.leaflet == leaflet { none } else { leaflet }
 }
 
 fn header(app: App) {
   ui.row(style: look.banner, () => {
-    ui.label(" Case {app.number} of {cases.last_case}", width: :fill)
+    place = story.branch(app.seed, app.number).place
+    ui.label(" Case {app.number} of {cases.last_case} · {place}", width: :fill)
     ui.label("chain of {cases.chain_length(app.number)}  {look.stars(app.audit.stars)} ")
   })
 }

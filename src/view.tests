@@ -1,5 +1,6 @@
 // A Session runs the view with no terminal.
 import extra/tui { Frame }
+import ./handbook
 import ./records
 
 const down = "\x1b[B"
@@ -9,8 +10,9 @@ const escape = "\x1b"
 
 type Player { game: App, session: ui.Session }
 
+// Starts past the briefing.
 fn Player.new(number: Int = 1, size: (Int, Int) = (80, 24)) -> Player {
-  Player { game: App.new(1, number), session: ui.Session.new(size) }
+  Player { game: App { ..App.new(1, number), page: :desk }, session: ui.Session.new(size) }
 }
 
 fn Player.frame(edit self) -> Frame {
@@ -95,4 +97,28 @@ test "a proof is refused until its irrelevant pin is gone" {
   _ = player.pin(0)
   expect player.press("a").contains("1 pin is irrelevant")
   expect player.press(" a").contains("Case closed")
+}
+
+test "the whole handbook can be read, and leaves the page as it was" {
+  var player = Player.new()
+  before = player.press("2 ")
+  words = player.press("h").replace("│", " ").words().list().join(" ")
+  expect words.contains(each(handbook.Rule.all).text())
+  expect player.press("?").contains("Pin or unpin")
+  expect player.press(escape) == before
+}
+
+test "a tour runs through six briefings to a report, and then starts again" {
+  var player = Player { ..Player.new(), game: App.new(1, 1) }
+  for number in 1..=6 {
+    expect player.press("").contains("takes {number + 1} records")
+    _ = player.press(if number == 2 { "\r " + down + " abcb" } else { "\r" })
+    player.pin_solution()
+    expect player.press("a").contains("Case closed")
+    _ = player.press("\r")
+  }
+
+  expect player.press("").contains("29 of 30 stars")
+  expect player.press("\r").contains("Case 1 of 6") and player.game.seed == 2
+  expect player.game.results.is_empty()
 }
