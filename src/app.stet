@@ -2,6 +2,7 @@
 import ./audit { Audit, Stars }
 import ./browser { Browser }
 import ./cases { CaseNumber }
+import ./records
 
 pub type Page = briefing | desk | board | closed | report
 
@@ -41,6 +42,17 @@ pub fn App.accuse(edit self) {
     :consistent => @notice = "Refused: the pinned records could all be true."
     :cluttered(count) => @notice =
       "Refused: something's wrong here, but {count.with_noun("pin is", "pins are")} irrelevant."
+  }
+}
+
+pub fn App.follow_tip(edit self) { @browser.follow(@audit.dealt.file, :thing(@audit.dealt.tip)) }
+
+pub fn App.nudge(edit self) {
+  if @audit.nudge() is some(at) {
+    @browser.go_to(at)
+    @notice = "{records.reference(@audit.dealt.file, at)} is part of a proof. It's marked with a !"
+  } else {
+    @notice = "The records marked with a ! are a whole proof. Pin just those."
   }
 }
 

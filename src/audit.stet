@@ -11,6 +11,8 @@ pub type Audit {
   pub readonly dealt: Case,
   // Positions in the case's file, in the order that they were pinned.
   pub readonly pins: List<Size> = [],
+  // The records of the solution that nudges have given away.
+  pub readonly hinted: List<Size> = [],
   pub readonly stars: Stars = max_stars,
   pub readonly is_closed: Bool = false,
 }
@@ -35,6 +37,16 @@ pub fn Audit.accuse(edit self) -> Verdict {
   verdict = judge.judge(@pinned())
   if verdict == :proof { @is_closed = true } else { @lose_star() }
   verdict
+}
+
+// Gives away one more record of the solution, from the end back, and one that isn't pinned if it
+// can. Returns none, at no cost, if they've all been given.
+pub fn Audit.nudge(edit self) -> Size? {
+  left = @dealt.solution.filter(at => not @hinted.has(at))
+  at: Size = try (left.last_where(each => not @pins.has(each)) else left.last())
+  @hinted.push(at)
+  @lose_star()
+  at
 }
 
 // Closing a case is always worth one star.

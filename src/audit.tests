@@ -27,3 +27,16 @@ test "a proof closes the case, and its pins then stay" {
   audit.unpin_all()
   expect audit.pins.size == 4
 }
+
+test "nudges give away the whole solution, starting with what isn't pinned" {
+  var audit = solved_but_for_one()
+  expect audit.nudge() == audit.dealt.solution[0] and audit.stars == 4
+  while audit.nudge() is not none {}
+  expect audit.hinted.sorted() == audit.dealt.solution.sorted() and audit.stars == 1
+}
+
+test "a nudge with nothing left to give is free" {
+  var audit = Audit.new(cases.deal(1, 1))
+  for _ in 0..4 { _ = audit.nudge() }
+  expect audit.stars == 3
+}

@@ -85,6 +85,9 @@ pub fn Browser.follow(edit self, file: [Record], link: Link) {
   if @rows(file).find_where(at => at != before) is some(row) { @place.row = row }
 }
 
+// Lists every record, with the cursor on the one at this position in the file.
+pub fn Browser.go_to(edit self, at: Size) { @trail.push(replace(edit @place, Place { row: at })) }
+
 // A search covers the whole ledger, whatever link was being followed.
 pub fn Browser.begin_search(edit self, file: [Record]) {
   @trail.push(@place)

@@ -2,9 +2,10 @@
 import random { Rng }
 import ./chains { Chain }
 import ./forgery { Lie }
+import ./handbook
 import ./judge
 import ./morning
-import ./records { Minute, Record }
+import ./records { Minute, Record, Thing }
 import ./timeline
 
 pub const last_case = 6
@@ -22,6 +23,8 @@ pub type Case {
   pub readonly truth: Record,
   // One of the shortest proofs.
   pub readonly solution: List<Size>,
+  // Something that links two records of the solution, for the player to start from.
+  pub readonly tip: Thing,
 }
 
 // `decoys` is how many innocent chains are as short of times as the guilty one.
@@ -80,6 +83,7 @@ fn try_lie(edit rng: Rng, log: [Record], lie: Lie, number: CaseNumber) -> Case? 
     lie,
     truth,
     solution: guilty.links.map(at => order.find(at) else panic("every record is filed")),
+    tip: tip_for(edit rng, file, guilty),
   })
 }
 
@@ -96,6 +100,13 @@ fn hide_times(edit file: List<Record>, guilty: Chain, decoys: [Chain]) {
       if not guilty.links.has(at) { file[at].time = none }
     }
   }
+}
+
+// A person signs too many records to be much of a tip, so a thing is better if there's one.
+fn tip_for(edit rng: Rng, file: [Record], guilty: Chain) -> Thing {
+  all_but_last = guilty.links[..guilty.links.size - 1]
+  linking = all_but_last.filter_map(at => handbook.start_of(file[at])?.thing)
+  rng.choice(linking.filter(thing => thing is not :person(_))) else linking[0]
 }
 
 // Records are listed by ledger, then by the kind of job, and then by their written times.

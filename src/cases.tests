@@ -15,6 +15,7 @@ fn check_case(seed: u32, number: CaseNumber) {
   // It can be solved from the words on the screen, with no shortcut, and only one entry is false.
   expect auditor.smallest_contradiction(dealt.file) == number + 1
   expect dealt.solution.size == number + 1
+  expect dealt.solution.count(at => dealt.file[at].text().contains(dealt.tip.title())) >= 2
   expect auditor.disagree(dealt.solution.map(at => dealt.file[at]))
   expect not auditor.disagree(dealt.file.filter(record => record != entry))
 

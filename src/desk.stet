@@ -26,7 +26,7 @@ pub fn show(edit app: App) {
     ("h", "handbook"),
     ("?", "keys"),
   ])
-  pinning_keys(edit app)
+  audit_keys(edit app)
   browsing_keys(edit app)
 }
 
@@ -58,8 +58,10 @@ fn record_list(edit app: App) {
     }
 
     row = ui.list("records", rows.size, app.browser.place.row, takes_focus: false, item => {
-      mark = if app.audit.pins.has(rows[item]) { "● " } else { "  " }
-      look.line([run(mark, look.pinned)] + look.record_runs(file, rows[item]))
+      at = rows[item]
+      pin = run(if app.audit.pins.has(at) { "●" } else { " " }, look.pinned)
+      hint = run(if app.audit.hinted.has(at) { "!" } else { " " }, look.alarm)
+      look.line([pin, hint] + look.record_runs(file, at))
     })
 
     app.browser.move_to(row)
@@ -123,16 +125,25 @@ fn origin_of(file: [Record], thing: Thing) -> (Size, handbook.Wait)? {
 
 fn pin_summary(app: App) {
   names = app.audit.pins.map(at => records.reference(app.audit.dealt.file, at))
-  if names.is_empty() { return ui.label(" Nothing is pinned.", style: look.muted) }
-  look.line([run(" Pinned: ", look.muted), run(names.join(" "), look.pinned)])
+  ui.row(gap: 1, () => {
+    if names.is_empty() {
+      ui.label(" Nothing is pinned.", style: look.muted, width: :fill)
+    } else {
+      ui.label(" Pinned: {names.join(" ")}", style: look.pinned, width: :fill)
+    }
+
+    look.key_row([("t", "tip-off: {app.audit.dealt.tip.title()}"), ("n", "nudge")])
+  })
 }
 
-fn pinning_keys(edit app: App) {
+fn audit_keys(edit app: App) {
   if app.browser.selected(app.audit.dealt.file) is some(at) and ui.is_pressed(:char(' ')) {
     app.audit.toggle_pin(at)
   }
 
   if ui.is_pressed(:char('b')) { app.page = :board }
+  if ui.is_pressed(:char('t')) { app.follow_tip() }
+  if ui.is_pressed(:char('n')) { app.nudge() }
   if ui.is_pressed(:char('a')) { app.accuse() }
 }
 

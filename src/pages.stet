@@ -36,6 +36,8 @@ pub fn briefing(edit app: App) {
     blank()
     quote(branch.manager, branch.boast)
     blank()
+    quote("A note under your wiper", "Ask them about {app.audit.dealt.tip.title()}.")
+    blank()
     ui.text(
       "One entry in the opening checklist is false. Every other record is true. Pin the records "
         + "that can't all be right by the handbook, and nothing else, and then accuse."
@@ -85,6 +87,8 @@ const key_guide: List<(Text, Text)> = [
   ("Space", "Pin or unpin a record"),
   ("b", "Open the pinboard, which adds up the waits for you"),
   ("a", "Accuse, with the pins as your proof. A refusal costs a star"),
+  ("t", "Follow the tip-off"),
+  ("n", "Take a nudge, which points out one record of a proof and costs a star"),
   ("h", "Read the handbook"),
   ("q", "Quit"),
 ]

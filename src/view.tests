@@ -70,7 +70,7 @@ test "pins show in the list, and come off on the board" {
   screen = player.press(" 2 ")
   expect screen.contains("● S1 ") and screen.contains("Pinned: C1 S1")
   expect player.press("b").contains("Kofi needs 5 min after S1 (rule 1): 05:13 at best")
-  expect player.press(" " + escape).contains("Pinned: C1\n")
+  expect player.press(" " + escape).contains("Pinned: C1  ")
   expect player.press("bcb").contains("Nothing is pinned")
 }
 
@@ -121,4 +121,61 @@ test "a tour runs through six briefings to a report, and then starts again" {
   expect player.press("").contains("29 of 30 stars")
   expect player.press("\r").contains("Case 1 of 6") and player.game.seed == 2
   expect player.game.results.is_empty()
+}
+
+test "t follows the tip-off" {
+  var player = Player.new(3)
+  expect player.press("t").contains("╭ {player.game.audit.dealt.tip.title()} · ")
+}
+
+test "a player who's stuck can finish any case by nudges" {
+  number = each(1..=cases.last_case)
+  var player = Player.new(number)
+  expect player.press("/zz\r" + "n ".repeat(number + 1)).contains("●!")
+  expect player.press("n").contains("a whole proof")
+  expect player.press("a").contains("Case closed")
+}
+
+const game_keys: List<Text> = [
+  down,
+  left,
+  right,
+  escape,
+  "\r",
+  "\t",
+  "\x1b[F",
+  " ",
+  "1",
+  "2",
+  "3",
+  "4",
+  "5",
+  "/",
+  "s",
+  "x",
+  "t",
+  "n",
+  "b",
+  "h",
+  "?",
+  "a",
+  "c",
+]
+
+test "only the keys for pins change them, at any size of screen" (
+  choices: List<u8>,
+  columns: u8,
+  rows: u8,
+) {
+  set_time_limit(120s)
+  var player = Player.new(2, (columns % 100, rows % 40))
+  for choice in choices {
+    key = game_keys[choice % game_keys.size]
+    (pins, number) = (copy player.game.audit.pins, player.game.number)
+    _ = player.press(key)
+    expect player.game.audit.pins == pins
+      or key == " "
+      or key == "c"
+      or player.game.number != number
+  }
 }
