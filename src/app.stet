@@ -67,3 +67,8 @@ pub fn App.move_on(edit self) {
 }
 
 pub fn App.start_new_tour(edit self) { self = App.new(@seed +% 1, 1) }
+
+// The first case of the tour that's still open, if there is one.
+pub fn App.case_to_resume(self) -> CaseNumber? {
+  if @audit.is_closed { CaseNumber.of(@number + 1) } else { @number }
+}

@@ -35,3 +35,24 @@ test "it says so if there's no terminal" {
   Terminal.attached = false
   expect main() == 1 and Log.lines.any(line => line.contains("can't use the terminal"))
 }
+
+test "the options choose the case, and quitting says how to come back to it" {
+  run_as_written()
+  Env.arguments = ["--seed", "4294967295", "--case", "3"]
+  Stdin.after(1s, "q")
+  expect main() == 0 and Stdout.out.contains("Case 3 of 6")
+  expect Stdout.out.contains("checklist --seed 4294967295 --case 3")
+}
+
+test "after a case is closed, the one to come back to is the next" {
+  run_as_written()
+  Env.arguments = ["--seed", "5"]
+  Stdin.after(1s, "\rn n aq")
+  expect main() == 0 and Stdout.out.contains("checklist --seed 5 --case 2")
+}
+
+test "a case or a seed that's out of range is refused" {
+  run_as_written()
+  Env.arguments = each(["--case", "0"], ["--case", "7"], ["--seed", "-1"], ["--seed", "4294967296"])
+  expect main() == 2
+}

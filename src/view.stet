@@ -48,7 +48,7 @@ fn toggle_leaflet(edit app: App, leaflet: Leaflet) {
 fn header(app: App) {
   ui.row(style: look.banner, () => {
     place = story.branch(app.seed, app.number).place
-    ui.label(" Case {app.number} of {cases.last_case} · {place}", width: :fill)
+    ui.label(" Tour {app.seed} · Case {app.number} of {cases.last_case} · {place}", width: :fill)
     ui.label("chain of {cases.chain_length(app.number)}  {look.stars(app.audit.stars)} ")
   })
 }

@@ -1,6 +1,5 @@
-// Types into the built program, PROGRAM, on a terminal of its own, and checks what it draws.
-//
-// Keep this to starting, a key or two and quitting. Test whole screens with a ui.Session.
+// Plays a whole tour of the built program, PROGRAM, on a terminal of its own, by taking nudges.
+// The tour is a random one. A failure prints the screen, which has its number.
 import exec
 import net
 import settings
@@ -25,13 +24,19 @@ fn main() {
     input_permit: exec.any_input(),
   }
 
-  // To pass arguments, write "{program} ARG" in place of `program`.
   :started(child) = exec.start(program, options) else panic("it didn't start")
   terminal = Exec.stream(child, :input) else panic("it has no terminal")
   var screen = tui.Pane.new(80, 24, 0)
-  wait_for(terminal, edit screen, "flawless morning")
-  terminal.add("\r".bytes)
-  wait_for(terminal, edit screen, "passed as cold")
+  for number in 1..=6 {
+    wait_for(terminal, edit screen, "takes {number + 1} records")
+    terminal.add("\r".bytes)
+    wait_for(terminal, edit screen, "passed as cold")
+    terminal.add("{"n ".repeat(number + 1)}a".bytes)
+    wait_for(terminal, edit screen, "The false entry is C")
+    terminal.add("\r".bytes)
+  }
+
+  wait_for(terminal, edit screen, "Auditor on Probation")
   terminal.add("q".bytes)
 
   // Read to the end, since it can't end while the terminal's buffer is full.
