@@ -1,6 +1,9 @@
 // Decides whether pinned records are a proof. It isn't told which entry was forged.
+part judge_proofs
+
 import ./handbook
-import ./records { Record, last_minute }
+import ./records { Minute, Record, last_minute }
+import ./timeline { explains }
 
 pub type Verdict =
   | proof
@@ -24,8 +27,13 @@ pub fn judge(pins: [Record]) -> Verdict {
 
 // Works out when each record can have happened, from these records and the handbook alone.
 pub fn windows(pins: [Record]) -> List<Window> {
+  claim are_justified(pins, result) and are_settled(pins, result)
+
   var found = pins.map(written_window)
-  while narrow(pins, edit found) {}
+  while narrow(pins, edit found) {
+    invariant are_justified(pins, found)
+  }
+
   found
 }
 
@@ -36,9 +44,25 @@ fn written_window(record: Record) -> Window {
 // Applies each rule once, and returns whether any window shrank. A bound stops just outside the
 // day, so that this settles even for records that wait on each other in a circle.
 fn narrow(pins: [Record], edit found: List<Window>) -> Bool {
+  proved require are_justified(pins, found)
+  claim are_justified(pins, found)
+  claim result or are_settled(pins, found)
+
   var has_shrunk = false
   for earlier in 0..pins.size {
+    invariant are_justified(pins, found)
+    invariant has_shrunk or every a in 0..earlier {
+      every b in 0..pins.size { is_settled(pins, found, a, b) }
+    }
+
     for later in 0..pins.size {
+      invariant are_justified(pins, found)
+      invariant has_shrunk or every a in 0..earlier {
+        every b in 0..pins.size { is_settled(pins, found, a, b) }
+      }
+
+      invariant has_shrunk or every b in 0..later { is_settled(pins, found, earlier, b) }
+
       wait = handbook.wait(pins[earlier], pins[later]) else continue
       earliest = min(found[earlier].earliest + wait, last_minute + 1)
       latest = max(found[later].latest - wait, -1)

@@ -4,7 +4,24 @@ import ./records { Minute, Record }
 
 // Whether the timeline keeps to every written time and every rule of the handbook. The record at
 // `ignored`, if there is one, is left out.
+pub spec fn explains(timeline: [Minute], file: [Record], ignored: Size?) -> Bool {
+  timeline.size == file.size and every later in 0..file.size {
+    later == ignored or explains_one(timeline, file, ignored, later)
+  }
+}
+
+pub spec fn explains_one(timeline: [Minute], file: [Record], ignored: Size?, later: Int) -> Bool {
+  (if file[later].time is some(written) { timeline[later] == written })
+    and every earlier in 0..file.size {
+      if earlier != ignored and handbook.wait(file[earlier], file[later]) is some(wait) {
+        timeline[earlier] + wait <= timeline[later]
+      }
+    }
+}
+
 pub fn fits(timeline: [Minute], file: [Record], ignored: Size?) -> Bool {
+  claim result == explains(timeline, file, ignored)
+
   if timeline.size != file.size { return false }
 
   for later, record in file {
