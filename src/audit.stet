@@ -1,7 +1,6 @@
 // The player's work on one case: their pins, and whether they've closed it.
 import ./cases { Case }
 import ./judge { Verdict }
-import ./records { Record }
 
 pub const max_stars = 5
 
@@ -16,10 +15,13 @@ pub type Audit {
   pub readonly stars: Stars = max_stars,
   pub readonly is_closed: Bool = false,
 }
+  claim every at in @pins { at < @dealt.file.size }
+  // Only a proof closes a case, and the entry that's then exposed is one that the player pinned.
+  claim if @is_closed {
+    judge.judge(cases.pick(@dealt.file, @pins)) == :proof and @pins.has(@dealt.forged)
+  }
 
 pub fn Audit.new(take dealt: Case) -> Audit { Audit { dealt } }
-
-pub fn Audit.pinned(self) -> List<Record> { @pins.map(at => @dealt.file[at]) }
 
 // The pins of a closed case are its proof, so they stay as they are.
 pub fn Audit.toggle_pin(edit self, at: Size) {
@@ -34,7 +36,14 @@ pub fn Audit.unpin_all(edit self) {
 }
 
 pub fn Audit.accuse(edit self) -> Verdict {
-  verdict = judge.judge(@pinned())
+  claim result == judge.judge(cases.pick(@dealt.file, @pins)) and @is_closed == (result == :proof)
+  claim @pins == old @pins and @dealt == old @dealt
+
+  verdict = judge.judge(cases.pick(@dealt.file, @pins))
+  prove if not @pins.has(@dealt.forged) { verdict == :consistent } by {
+    cases.untouched_pins_are_consistent(@dealt, @pins)
+  }
+
   if verdict == :proof { @is_closed = true } else { @lose_star() }
   verdict
 }

@@ -26,6 +26,22 @@ pub type Case {
   // Something that links two records of the solution, for the player to start from.
   pub readonly tip: Thing,
 }
+  // The untouched records agree with one another.
+  claim timeline.explains(@true_times, @file, @forged)
+  // The case can be solved.
+  claim @solution.all(at => at < @file.size) and judge.judge(pick(@file, @solution)) == :proof
+
+pub fn pick(file: [Record], positions: [Size]) -> List<Record> { positions.map(at => file[at]) }
+
+// An honest record is never blamed alone: pins that leave out the false entry are no contradiction.
+pub proof fn untouched_pins_are_consistent(dealt: Case, pins: [Size]) {
+  require every at in pins { at < dealt.file.size and at != dealt.forged }
+  claim judge.judge(pick(dealt.file, pins)) == :consistent
+
+  spec times = pins.map(at => dealt.true_times[at])
+  spec pinned = pick(dealt.file, pins)
+  judge.true_pins_are_consistent(pinned, times)
+}
 
 // `decoys` is how many innocent chains are as short of times as the guilty one.
 data Difficulty { staff: morning.StaffCount, foods: morning.FoodCount, decoys: Size }
@@ -76,15 +92,22 @@ fn try_lie(edit rng: Rng, log: [Record], lie: Lie, number: CaseNumber) -> Case? 
 
   // Sorting comes last, so that a record's place in the list gives away no time that's hidden.
   order = List.filled_by(file.size, at => Size(at)).sorted_by(at => filing_key(file[at]))
-  checked(Case {
-    file: order.map(at => file[at]),
-    true_times: order.map(at => morning.true_time(log[at])),
-    forged: order.find_where(at => log[at] == truth) else panic("the entry came from the log"),
+  filed = order.map(at => file[at])
+  true_times = order.map(at => morning.true_time(log[at]))
+  forged = order.find_where(at => log[at] == truth) else panic("the entry came from the log")
+  solution: List<Size> = guilty.links.map(at => order.find(at) else panic("every record is filed"))
+
+  if not timeline.fits(true_times, filed, forged) { panic("the untouched records disagree") }
+  if judge.judge(pick(filed, solution)) != :proof { panic("the solution isn't a proof") }
+  Case {
+    file: filed,
+    true_times,
+    forged,
     lie,
     truth,
-    solution: guilty.links.map(at => order.find(at) else panic("every record is filed")),
+    solution,
     tip: tip_for(edit rng, file, guilty),
-  })
+  }
 }
 
 // With no badge, there's nothing to stamp the time.
@@ -123,16 +146,4 @@ fn filing_key(record: Record) -> (Int, Int, Int) {
   }
 
   (Int(record.ledger()), job, record.time else records.last_minute)
-}
-
-fn checked(take dealt: Case) -> Case {
-  if not timeline.fits(dealt.true_times, dealt.file, dealt.forged) {
-    panic("honest records disagree")
-  }
-
-  if judge.judge(dealt.solution.map(at => dealt.file[at])) != :proof {
-    panic("a case has no proof")
-  }
-
-  dealt
 }

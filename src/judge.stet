@@ -28,13 +28,15 @@ pub fn judge(pins: [Record]) -> Verdict {
 // Works out when each record can have happened, from these records and the handbook alone.
 pub fn windows(pins: [Record]) -> List<Window> {
   claim are_justified(pins, result) and are_settled(pins, result)
+  claim terminates
 
   var found = pins.map(written_window)
-  while narrow(pins, edit found) {
+  loop {
     invariant are_justified(pins, found)
-  }
+    decreases room(found)
 
-  found
+    if not narrow(pins, edit found) { return found }
+  }
 }
 
 fn written_window(record: Record) -> Window {
@@ -46,16 +48,18 @@ fn written_window(record: Record) -> Window {
 fn narrow(pins: [Record], edit found: List<Window>) -> Bool {
   proved require are_justified(pins, found)
   claim are_justified(pins, found)
-  claim result or are_settled(pins, found)
+  claim if result { 0 <= room(found) < room(old found) } else { are_settled(pins, found) }
 
   var has_shrunk = false
   for earlier in 0..pins.size {
+    invariant room(found) <= room(old found) and (if has_shrunk { room(found) < room(old found) })
     invariant are_justified(pins, found)
     invariant has_shrunk or every a in 0..earlier {
       every b in 0..pins.size { is_settled(pins, found, a, b) }
     }
 
     for later in 0..pins.size {
+      invariant room(found) <= room(old found) and (if has_shrunk { room(found) < room(old found) })
       invariant are_justified(pins, found)
       invariant has_shrunk or every a in 0..earlier {
         every b in 0..pins.size { is_settled(pins, found, a, b) }

@@ -59,6 +59,11 @@ spec fn hurries(pins: [Record], found: [Window], earlier: Int, later: Int) -> Bo
     and found[earlier].latest >= found[later].latest - wait
 }
 
+// How far the windows could still shrink, in all.
+spec fn room(found: [Window]) -> Int {
+  found.sum(window => max(last_minute + 1 - window.earliest, 0) + max(window.latest + 1, 0))
+}
+
 // No rule would shrink a window any further.
 spec fn are_settled(pins: [Record], found: [Window]) -> Bool {
   every earlier in 0..pins.size {

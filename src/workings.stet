@@ -1,4 +1,5 @@
 // The sums that an auditor would pencil beside the pinned records.
+import ./cases
 import ./handbook { Start }
 import ./judge
 import ./records { Record }
@@ -12,7 +13,7 @@ pub data Working { at: Size, steps: List<Step>, earliest: Int? }
 
 // Returns the pins in order, so that each follows those that it waits for.
 pub fn work_out(file: [Record], pins: [Size]) -> List<Working> {
-  windows = judge.windows(pins.map(at => file[at]))
+  windows = judge.windows(cases.pick(file, pins))
   order = List.filled_by(pins.size, index => index).sorted_by(index => windows[index].earliest)
   var done = List<Working>()
   for at in order.map(index => pins[index]) {

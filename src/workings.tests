@@ -1,5 +1,3 @@
-import ./cases
-
 const file = [
   Record { event: :sold(:fries, 44, 1), signer: :gus, time: 380 },
   Record { event: :badged_in(:mara), time: 360 },
