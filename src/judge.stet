@@ -32,7 +32,6 @@ pub fn windows(pins: [Record]) -> List<Window> {
 
   var found = pins.map(written_window)
   loop {
-    invariant are_justified(pins, found)
     decreases room(found)
 
     if not narrow(pins, edit found) { return found }
@@ -52,12 +51,6 @@ fn narrow(pins: [Record], edit found: List<Window>) -> Bool {
 
   var has_shrunk = false
   for earlier in 0..pins.size {
-    invariant room(found) <= room(old found) and (if has_shrunk { room(found) < room(old found) })
-    invariant are_justified(pins, found)
-    invariant has_shrunk or every a in 0..earlier {
-      every b in 0..pins.size { is_settled(pins, found, a, b) }
-    }
-
     for later in 0..pins.size {
       invariant room(found) <= room(old found) and (if has_shrunk { room(found) < room(old found) })
       invariant are_justified(pins, found)

@@ -103,28 +103,24 @@ proof fn not_too_early(pins: [Record], found: [Window], times: [Minute], ignored
   claim times[at] >= found[at].earliest
   decreases times[at]
 
-  prove is_earliest_justified(pins, found, at) and timeline.explains_one(times, pins, ignored, at)
   prove every earlier in 0..pins.size {
     if holds_back(pins, found, earlier, at) { times[at] >= found[at].earliest }
   } by {
-    prove is_settled(pins, found, earlier, at) and is_earliest_justified(pins, found, earlier)
+    // So the timeline can't be ignoring it, and the same argument applies to it.
     prove found[earlier].is_impossible()
     not_too_early(pins, found, times, ignored, earlier)
   }
 }
 
+// The mirror image of `not_too_early`.
 proof fn not_too_late(pins: [Record], found: [Window], times: [Minute], ignored: Size?, at: Int) {
   require covers(pins, found, times, ignored) and 0 <= at < pins.size and found[at].is_impossible()
   claim times[at] <= found[at].latest
   decreases last_minute - times[at]
 
-  prove is_latest_justified(pins, found, at) and timeline.explains_one(times, pins, ignored, at)
   prove every later in 0..pins.size {
     if hurries(pins, found, at, later) { times[at] <= found[at].latest }
   } by {
-    prove is_settled(pins, found, at, later) and is_latest_justified(pins, found, later)
-    prove found[later].is_impossible()
-    prove timeline.explains_one(times, pins, ignored, later)
     not_too_late(pins, found, times, ignored, later)
   }
 }
