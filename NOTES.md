@@ -15,3 +15,16 @@
 4. Pins that could all be true never close a case, and nor does pinning everything.
 5. Each case needs a longer chain than the one before, and has no shortcut.
 6. Browsing never loses my pins or hides a record for good.
+
+## Other rules that a player would notice
+- A lie changes one detail of its entry: the time, the signer, or the thing that was used.
+- The handbook only sets least waits. Waiting longer, or signing two jobs at once, breaks no rule.
+- A proof has to pin every link. The judge draws nothing from a record that isn't pinned.
+- Badges, freezer readings and receipts always have times. Other records may not, whether they're
+  guilty or innocent.
+- The proof that nudges reveal breaks its rule by at least 3 minutes. Any other is accepted from 1.
+- A case starts with five stars and never drops below one. Accusing with fewer than two pins is free.
+- A refusal says how many pins are irrelevant, but not which.
+- The board shows its sums at once, but marks the broken one only after the case is closed.
+- Coming back with `--seed` and `--case` starts that case afresh, without earlier cases' stars.
+- After the report, the next tour is the one with the next number.

@@ -46,7 +46,7 @@ fn toggle_leaflet(edit app: App, leaflet: Leaflet) {
 }
 
 fn header(app: App) {
-  ui.row(style: look.banner, () => {
+  ui.row(gap: 1, style: look.banner, () => {
     place = story.branch(app.seed, app.number).place
     ui.label(" Tour {app.seed} · Case {app.number} of {cases.last_case} · {place}", width: :fill)
     ui.label("chain of {cases.chain_length(app.number)}  {look.stars(app.audit.stars)} ")
