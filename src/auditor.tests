@@ -2,7 +2,8 @@
 // calls none of the game's rules.
 import ./records { Record }
 
-data Reading { time: Int?, uses: List<Text>, readies: Text?, wait: Int }
+// `probe` is a freezer and its temperature.
+data Reading { time: Int?, uses: List<Text>, readies: Text?, wait: Int, probe: (Text, Int)? = none }
 
 const kinds: List<Text> = [
   "Crate", "Bin", "Tray", "Batch", "Freezer", "Till", "Fryer", "Grill", "Oven",
@@ -20,19 +21,26 @@ fn read_record(record: Record) -> Reading {
 
   (hours, minutes) = record.time_text().cut(':')
   time = hours.to_int().map(hour => hour * 60 + (minutes?.to_int() else panic("it has minutes")))
+  if text.contains("probe") {
+    degrees = words[4].trim_suffix("°C").to_int() else panic("it has a temperature")
+    readies: Text? = if degrees > -18 { things[0] } else { none }
+    return Reading {
+      time,
+      uses: [],
+      readies,
+      wait: 2 * (degrees + 18),
+      probe: (things[0], degrees),
+    }
+  }
+
   if wait_after(text, words) is some(wait) {
     return Reading { time, uses: things[1..], readies: things[0], wait }
   }
 
-  Reading { time, uses: if text.contains("probe") { [] } else { things }, readies: none, wait: 0 }
+  Reading { time, uses: things, readies: none, wait: 0 }
 }
 
 fn wait_after(text: Str, words: [Text]) -> Int? {
-  if text.contains("probe") {
-    degrees = words[4].trim_suffix("°C").to_int() else panic("it has a temperature")
-    return if degrees > -18 { 2 * (degrees + 18) } else { none }
-  }
-
   phrases: List<(Text, Int)> = [
     ("badge", 5),
     ("signed for", 6),
@@ -55,14 +63,20 @@ fn wait_after(text: Str, words: [Text]) -> Int? {
 fn waits(readings: [Reading]) -> List<(Int, Int, Int)> {
   var found = List<(Int, Int, Int)>()
   for earlier, first in readings {
-    thing = first.readies else continue
     for later, second in readings {
-      if second.uses.has(thing) { found.push((earlier, later, first.wait)) }
+      if first.readies is some(thing) and second.uses.has(thing) {
+        found.push((earlier, later, first.wait))
+      }
+
+      (some((one, before)), some((other, after))) = (first.probe, second.probe) else continue
+      if one == other and after < before { found.push((earlier, later, 2 * (before - after))) }
     }
   }
 
   found
 }
+
+pub fn waits_in(file: [Record]) -> List<(Int, Int, Int)> { waits(file.map(read_record)) }
 
 // The fewest records that can't all be true, or none if there's no contradiction.
 pub fn smallest_contradiction(file: [Record]) -> Int? {

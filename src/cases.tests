@@ -50,6 +50,19 @@ test "the judge and the model agree on whether any pins disagree" (seed: u32, pi
   }
 }
 
+test "the waits between a morning's records are those that their words call for" (seed: u32) {
+  var rng = random.new(seed)
+  file = morning.simulate_morning(edit rng, 8, 3)
+  var coded = List<(Int, Int, Int)>()
+  for earlier, first in file {
+    for later, second in file {
+      if handbook.wait(first, second) is some(wait) { coded.push((earlier, later, wait)) }
+    }
+  }
+
+  expect coded == auditor.waits_in(file)
+}
+
 test "a seed repeats its case, and another seed doesn't" {
   expect deal(7, 3) == deal(7, 3) and deal(7, 3).file != deal(8, 3).file
 }

@@ -27,6 +27,8 @@ pub fn shortest_broken(file: [Record]) -> Chain? {
 
 data Follower { position: Size, wait: handbook.Wait }
 
+// The link from one freezer reading to the next is left out. Whatever waits for the second also
+// waits just as long for the first, and a reading in the middle of a chain would lose its time.
 fn followers_of(record: Record, file: [Record]) -> List<Follower> {
   start = handbook.start_of(record) else return []
   var found = List<Follower>()

@@ -1,5 +1,6 @@
 // The chain's handbook. Every rule has one shape: a record starts getting a thing ready, and no
-// record may use that thing until so many minutes later.
+// record may use that thing until so many minutes later. A colder reading of a freezer waits for a
+// warmer one in the same way.
 import ./records { Celsius, Food, Record, Thing }
 
 pub type Wait = Int where 1 <= it <= 120
@@ -111,8 +112,18 @@ pub fn needs(record: Record, thing: Thing) -> Bool {
   }
 }
 
-// The least time that has to pass from `earlier` to `later`, or none if no rule links them.
-pub fn wait(earlier: Record, later: Record) -> Wait? {
+// What `later` has to wait for after `earlier`, or none if no rule links them.
+pub fn link(earlier: Record, later: Record) -> Start? {
+  if later.event is :measured(freezer, colder)
+      and earlier.event is :measured(other, warmer)
+      and other == freezer
+      and colder < warmer {
+    return Start { thing: :freezer(freezer), wait: (warmer - colder) * minutes_per_degree }
+  }
+
   start = try start_of(earlier)
-  if needs(later, start.thing) { start.wait } else { none }
+  if needs(later, start.thing) { start } else { none }
 }
+
+// The least time that has to pass from `earlier` to `later`, or none if no rule links them.
+pub fn wait(earlier: Record, later: Record) -> Wait? { link(earlier, later)?.wait }

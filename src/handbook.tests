@@ -31,6 +31,14 @@ test "a warm freezer needs 2 minutes for each degree, and a cold one needs none"
   expect wait_between(:measured(2, -10), use) is none
 }
 
+test "a colder reading waits 2 minutes a degree for a warmer one of the same freezer" {
+  expect wait_between(:measured(1, -3), :measured(1, -11)) == 16
+  expect wait_between(:measured(1, -19), :measured(1, -21)) == 4
+  expect wait_between(:measured(1, 30), :measured(1, -30)) == 120
+  expect wait_between(:measured(1, -11), each(:measured(1, -11), :measured(1, -3))) is none
+  expect wait_between(:measured(1, -3), :measured(2, -11)) is none
+}
+
 test "different things aren't linked, even if their numbers match" {
   expect wait_between(:switched_on(:fries, 2), :cooked(:fries, 33, 1, 44)) is none
   expect wait_between(:switched_on(:patties, 1), :cooked(:fries, 33, 1, 44)) is none

@@ -1,4 +1,4 @@
-import ./records { Minute }
+import ./records { Celsius, Minute }
 
 const arrival = Record { event: :badged_in(:mara), time: 360 }
 const fryer = Record { event: :switched_on(:fries, 1), signer: :mara }
@@ -32,6 +32,25 @@ test "an irrelevant record spoils a proof, even if it's linked to it" {
 
 test "a second witness to the same lie is relevant" {
   expect judge([arrival, fryer, batch, sale_at(383), sale_at(380)]) == :proof
+}
+
+// The probe read -10°C at 05:30.
+fn reading(degrees: Celsius, time: Minute) -> Record {
+  Record { event: :measured(1, degrees), time }
+}
+
+test "a freezer that cools too fast, or warms up, breaks the handbook" {
+  expect judge([probe, each(reading(-20, 349), reading(-11, 330), reading(-9, 400))]) == :proof
+  expect judge([probe, each(reading(-20, 350), reading(-10, 400), reading(-9, 328))]) == :consistent
+}
+
+test "of two warm readings, only one that the entry contradicts is relevant" {
+  // They say that the freezer is cold at 05:46 and at 05:52, at best.
+  second = reading(-17, 350)
+  passed = Record { event: :passed(1), signer: :gus }
+  expect judge([probe, second, Record { ..passed, time: 345 }]) == :proof
+  expect judge([probe, second, Record { ..passed, time: each(346, 351) }]) == :cluttered(1)
+  expect judge([probe, second, Record { ..passed, time: 352 }]) == :consistent
 }
 
 test "two people can't have let each other in" {

@@ -18,7 +18,6 @@ test "only freezers are started twice, and every signer came in" (seed: u32, sta
   expect log.filter_map(record => record.signer).all(person => started.has(:person(person)))
 }
 
-// Readings are never forged, so this is the only check on how one follows from another.
 test "a freezer only gets colder, by a degree in 2 minutes at most" (seed: u32) {
   log = morning_from(seed, 4, 1)
   for first in log {

@@ -19,6 +19,18 @@ pub spec fn explains_one(timeline: [Minute], file: [Record], ignored: Size?, lat
     }
 }
 
+// Rule 3, in the handbook's words: from one reading of a freezer to the next it only gets colder,
+// and each degree takes at least 2 minutes.
+pub proof fn freezers_cool_slowly(timeline: [Minute], file: [Record], first: Size, second: Size) {
+  require explains(timeline, file, none) and first < file.size and second < file.size
+  require timeline[first] <= timeline[second]
+  claim if file[first].event is :measured(freezer, before)
+      and file[second].event is :measured(other, after)
+      and other == freezer {
+    0 <= (before - after) * 2 <= timeline[second] - timeline[first]
+  }
+}
+
 pub fn fits(timeline: [Minute], file: [Record], ignored: Size?) -> Bool {
   claim result == explains(timeline, file, ignored)
 

@@ -31,8 +31,7 @@ pub fn work_out(file: [Record], pins: [Size]) -> List<Working> {
 }
 
 fn step_from(earlier: Working, origin: Record, record: Record) -> Step? {
-  start = try handbook.start_of(origin)
-  if not handbook.needs(record, start.thing) { return none }
+  start = try handbook.link(origin, record)
   Step { from: earlier.at, start, ready: earlier.earliest.map(time => time + start.wait) }
 }
 

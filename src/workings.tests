@@ -28,3 +28,16 @@ test "the sums for a solution show the one place where it breaks" {
     step => step.shortfall(dealt.file[last.at]) is some(minutes) and minutes >= 3
   )
 }
+
+test "each of a freezer's warm readings has its own sum, and the second follows from the first" {
+  freezer = [
+    Record { event: :passed(1), signer: :gus, time: 332 },
+    Record { event: :measured(1, -11), time: 320 },
+    Record { event: :measured(1, -3), time: 300 },
+  ]
+  found = work_out(freezer, [0, 1, 2])
+  expect found.map(working => working.at) == [2, 1, 0]
+  expect found[1].steps.map(step => step.ready) == [316]
+  expect found[2].steps.map(step => step.ready) == [330, 334]
+  expect found[2].steps.map(step => step.shortfall(freezer[0])) == [none, 2]
+}
