@@ -24,6 +24,14 @@ fn check_case(seed: u32, number: CaseNumber) {
   rng.shuffle(edit shuffled)
   expect judge.judge(auditor.pared_down(shuffled)) == :proof
   expect judge.judge(dealt.file) is :cluttered(_)
+
+  // Every witness may be pinned at once, but no other record can be added to them.
+  broken = chains.all_chains(dealt.file).filter(chain => chain.is_broken())
+  witnesses = pick(dealt.file, Set.of(broken.flat_map(chain => chain.links)).keys())
+  expect judge.judge(witnesses) == :proof
+  for record in dealt.file {
+    expect witnesses.has(record) or judge.judge(witnesses + [record]) == :cluttered(1)
+  }
 }
 
 test "every case of a tour is fair" {

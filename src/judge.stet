@@ -1,6 +1,7 @@
 // Decides whether pinned records are a proof. It isn't told which entry was forged.
-part judge_proofs
+part judge_proofs, judge_chains
 
+import ./evidence { Trail, gap, is_broken, is_chain, is_relevant, not_after, not_before, soonest }
 import ./handbook
 import ./records { Minute, Record, last_minute }
 import ./timeline { explains }

@@ -1,0 +1,111 @@
+// Why the judge is right about which pins are relevant: its verdicts, stated in terms of the chains
+// among them.
+part of judge
+
+// Pins are accepted exactly when each is on a chain of pins that breaks the handbook. So a second
+// witness is welcome, and one irrelevant pin spoils a proof.
+pub proof fn relevant_pins_are_accepted(pins: [Record]) {
+  claim (judge(pins) == :proof)
+    == (pins.size > 0 and every at in 0..pins.size { is_relevant(pins, at) })
+  claim (judge(pins) == :consistent) == every at in 0..pins.size { not is_relevant(pins, at) }
+
+  spec found = windows(pins)
+  impossible_is_relevant(pins, found)
+}
+
+// A refusal counts the irrelevant pins correctly.
+pub proof fn irrelevant_pins_are_counted(pins: [Record]) {
+  claim if judge(pins) is :cluttered(count) {
+    count == range_list(0, pins.size).count(at => not is_relevant(pins, at))
+  }
+
+  spec found = windows(pins)
+  impossible_is_relevant(pins, found)
+}
+
+// Padding never pays: a pin that no rule links to any of the others spoils every proof.
+pub proof fn a_stray_pin_is_refused(pins: [Record], stray: Size) {
+  require stray < pins.size
+  require every pin in pins {
+    handbook.wait(pin, pins[stray]) is none and handbook.wait(pins[stray], pin) is none
+  }
+
+  claim judge(pins) != :proof
+
+  spec found = windows(pins)
+  prove not found[stray].is_impossible()
+}
+
+proof fn impossible_is_relevant(pins: [Record], found: [Window]) {
+  require are_justified(pins, found) and are_settled(pins, found)
+  claim every at in 0..pins.size { found[at].is_impossible() == is_relevant(pins, at) }
+
+  prove every at in 0..pins.size {
+    if found[at].is_impossible() { is_relevant(pins, at) }
+  } by {
+    spec head = lead_in(pins, found, at, found[at].earliest)
+    lead_out(pins, found, head, at)
+  }
+
+  prove every path: Trail {
+    if is_broken(pins, path.links) {
+      every at in path.links { found[at].is_impossible() }
+    }
+  } by {
+    broken_is_impossible(pins, found, path.links, path.links.size - 1)
+  }
+}
+
+// A chain that keeps the pin at `at` waiting until `time`, found by tracing its window back.
+spec fn lead_in(pins: [Record], found: [Window], at: Int, time: Int) -> [Int] {
+  require are_justified(pins, found) and 0 <= at < pins.size and time <= found[at].earliest
+  claim is_chain(pins, result) and result[result.size - 1] == at and soonest(pins, result) >= time
+  decreases max(time, 0)
+
+  if time <= not_before(pins, at) { return [at] }
+  earlier =
+    range_list(0, pins.size).find_where(each => holds_back(pins, found, each, at)) else return [at]
+  lead_in(pins, found, earlier, time - gap(pins, earlier, at)) + [at]
+}
+
+// A chain that overruns its last pin's window can be carried on until it breaks.
+proof fn lead_out(pins: [Record], found: [Window], links: [Int], at: Int) {
+  require are_justified(pins, found) and is_chain(pins, links) and links.has(at)
+  require soonest(pins, links) > found[links[links.size - 1]].latest
+  claim is_relevant(pins, at)
+  decreases max(last_minute + 1 - soonest(pins, links), 0)
+
+  spec last = links[links.size - 1]
+  if soonest(pins, links) > not_after(pins, last) {
+    spec path = Trail { links }
+    prove is_broken(pins, path.links) and path.links.has(at)
+  } else if range_list(0, pins.size).find_where(each => hurries(pins, found, last, each))
+      is some(later) {
+    lead_out(pins, found, links + [later], at)
+  }
+}
+
+// A window never opens sooner than a chain that leads to it allows.
+proof fn chain_holds_back(pins: [Record], found: [Window], links: [Int]) {
+  require are_justified(pins, found) and are_settled(pins, found) and is_chain(pins, links)
+  claim found[links[links.size - 1]].earliest >= min(soonest(pins, links), last_minute + 1)
+
+  if links.size > 1 {
+    chain_holds_back(pins, found, links[..links.size - 1])
+    prove is_settled(pins, found, links[links.size - 2], links[links.size - 1])
+  }
+}
+
+// Works back along a chain that overruns its last pin's window.
+proof fn broken_is_impossible(pins: [Record], found: [Window], links: [Int], last: Int) {
+  require are_justified(pins, found) and are_settled(pins, found) and is_chain(pins, links)
+  require last == links.size - 1
+    and found[links[last]].latest < min(soonest(pins, links), last_minute + 1)
+  claim every at in links { found[at].is_impossible() }
+
+  chain_holds_back(pins, found, links)
+  if last > 0 {
+    prove is_settled(pins, found, links[last - 1], links[last])
+    broken_is_impossible(pins, found, links[..last], last - 1)
+  }
+}
