@@ -18,6 +18,7 @@
 
 ## Other rules that a player would notice
 - A lie changes one detail of its entry: the time, the signer, or the thing that was used.
+- If the false entry has no time, nor has the "In truth" line below it on the closing page.
 - The handbook only sets least waits. Waiting longer, or signing two jobs at once, breaks no rule.
 - A freezer's colder reading waits for its warmer one, so the board shows a sum between the two.
 - A proof has to pin every link. The judge draws nothing from a record that isn't pinned.

@@ -19,7 +19,7 @@ pub type Case {
   pub readonly true_times: List<Minute>,
   pub readonly forged: Size,
   pub readonly lie: Lie,
-  // What the forged entry should have said.
+  // What the forged entry should have said. It has no time if the entry has none.
   pub readonly truth: Record,
   // One of the shortest proofs.
   pub readonly solution: List<Size>,
@@ -28,6 +28,12 @@ pub type Case {
 }
   // The untouched records agree with one another.
   claim timeline.explains(@true_times, @file, @forged)
+  // The false record is a checklist entry, and differs from the truth in one detail.
+  claim @forged < @file.size
+    and @file[@forged].ledger() == :checklist
+    and forgery.is_told(@lie, @truth, @file[@forged])
+  // With the truth in its place, all the records agree.
+  claim timeline.explains(@true_times, @file.with_item_at(@forged, @truth), none)
   // The case can be solved.
   claim @solution.all(at => at < @file.size) and judge.judge(pick(@file, @solution)) == :proof
 
@@ -97,14 +103,24 @@ fn try_lie(edit rng: Rng, log: [Record], lie: Lie, number: CaseNumber) -> Case? 
   forged = order.find_where(at => log[at] == truth) else panic("the entry came from the log")
   solution: List<Size> = guilty.links.map(at => order.find(at) else panic("every record is filed"))
 
-  if not timeline.fits(true_times, filed, forged) { panic("the untouched records disagree") }
+  var honest = copy filed
+  honest[forged] = if filed[forged].time is none { Record { ..truth, time: none } } else { truth }
+  if not timeline.fits(true_times, honest, none) { panic("the honest records disagree") }
   if judge.judge(pick(filed, solution)) != :proof { panic("the solution isn't a proof") }
+
+  // So a lie about a time can't have been rubbed out, since no contradiction would be left.
+  prove honest[forged] != filed[forged] by {
+    if honest[forged] == filed[forged] {
+      judge.true_pins_are_consistent(pick(filed, solution), solution.map(at => true_times[at]))
+    }
+  }
+
   Case {
     file: filed,
     true_times,
     forged,
     lie,
-    truth,
+    truth: honest[forged],
     solution,
     tip: tip_for(edit rng, file, guilty),
   }
@@ -117,6 +133,10 @@ fn as_written(record: Record) -> Record {
 
 // Rubs out the times in the middle of each chain, so that it has to be followed from end to end.
 fn hide_times(edit file: List<Record>, guilty: Chain, decoys: [Chain]) {
+  claim file.size == (old file).size and every at, record in old file {
+    file[at] == record or file[at] == Record { ..record, time: none }
+  }
+
   for at in guilty.middle() { file[at].time = none }
   for decoy in decoys {
     for at in decoy.middle() {

@@ -18,6 +18,7 @@ fn check_case(seed: u32, number: CaseNumber) {
   expect dealt.solution.count(at => dealt.file[at].text().contains(dealt.tip.title())) >= 2
   expect auditor.disagree(dealt.solution.map(at => dealt.file[at]))
   expect not auditor.disagree(dealt.file.filter(record => record != entry))
+  expect not auditor.disagree(dealt.file.filter(record => record != entry) + [dealt.truth])
 
   // The player's own proof is accepted, whichever it is, and pinning everything isn't.
   var shuffled = copy dealt.file, rng = random.new(seed)

@@ -12,7 +12,11 @@ type Player { game: App, session: ui.Session }
 
 // Starts past the briefing.
 fn Player.new(number: Int = 1, size: (Int, Int) = (80, 24)) -> Player {
-  Player { game: App { ..App.new(1, number), page: :desk }, session: ui.Session.new(size) }
+  Player.on_tour(1, number, size)
+}
+
+fn Player.on_tour(seed: u32, number: Int, size: (Int, Int) = (80, 24)) -> Player {
+  Player { game: App { ..App.new(seed, number), page: :desk }, session: ui.Session.new(size) }
 }
 
 fn Player.frame(edit self) -> Frame {
@@ -89,6 +93,36 @@ test "the board marks the broken rule only once the case is closed" {
   forged = records.reference(player.game.audit.dealt.file, player.game.audit.dealt.forged)
   expect player.press("a").contains("The false entry is {forged}.")
   expect player.press("\x1b[F").contains("min too late")
+}
+
+// The words of the row that begins with this label.
+fn words_after(screen: Str, label: Str) -> List<Text> {
+  (_, some(rest)) = screen.cut_text(label) else panic("no {label} in {screen}")
+  rest.cut_text("│").0.words().map(word => "{word}")
+}
+
+fn check_confession(seed: u32, number: cases.CaseNumber) {
+  var player = Player.on_tour(seed, number)
+  for at in copy player.game.audit.dealt.solution { player.game.audit.toggle_pin(at) }
+  screen = player.press("a")
+  (said, truth) = (words_after(screen, "It says"), words_after(screen, "In truth"))
+  expect said.size == truth.size
+  expect List.filled_by(said.size, at => said[at] != truth[at]).count(differs => differs) == 1
+
+  dealt = player.game.audit.dealt
+  entry = dealt.file[dealt.forged]
+  expect said.join(" ") == "{entry.time_text()} {entry.text()}"
+  expect truth.join(" ") == "{dealt.truth.time_text()} {dealt.truth.text()}"
+}
+
+test "the closing page's truth differs from the false entry in one word" (seed: u32) {
+  set_time_limit(120s)
+  check_confession(seed, each(1, 2, 3))
+}
+
+test "the truth of an entry with no time has no time either" {
+  expect cases.deal(1, 6).truth.time is none
+  check_confession(1, 6)
 }
 
 test "a proof is refused until its irrelevant pin is gone" {
