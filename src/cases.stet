@@ -1,11 +1,13 @@
 // Deals a case: an honest morning with one checklist entry falsified.
 import random { Rng }
 import ./chains { Chain }
+import ./evidence
 import ./forgery { Lie }
 import ./handbook
 import ./judge
 import ./morning
 import ./records { Minute, Record, Thing }
+import ./shortcuts
 import ./timeline
 
 pub const last_case = 6
@@ -13,6 +15,7 @@ pub const last_case = 6
 pub type CaseNumber = Int where 1 <= it <= last_case
 
 pub type Case {
+  pub readonly number: CaseNumber,
   // All that the player can see, in the order that it's listed.
   pub readonly file: List<Record>,
   // When each record's event really happened.
@@ -36,6 +39,10 @@ pub type Case {
   claim timeline.explains(@true_times, @file.with_item_at(@forged, @truth), none)
   // The case can be solved.
   claim @solution.all(at => at < @file.size) and judge.judge(pick(@file, @solution)) == :proof
+  // The solution has the length that's promised, and no shorter chain breaks the handbook.
+  claim @solution.size == chain_length(@number) and evidence.breaks_no_sooner(@file, @solution.size)
+  // No records wait on each other in a circle, which would be a shortcut too.
+  claim evidence.ends_within_the_day(@file)
 
 pub fn pick(file: [Record], positions: [Size]) -> List<Record> { positions.map(at => file[at]) }
 
@@ -47,6 +54,25 @@ pub proof fn untouched_pins_are_consistent(dealt: Case, pins: [Size]) {
   spec times = pins.map(at => dealt.true_times[at])
   spec pinned = pick(dealt.file, pins)
   judge.true_pins_are_consistent(pinned, times)
+}
+
+// There's no shortcut: the judge finds nothing wrong with fewer pins than the case promises.
+pub proof fn fewer_pins_are_consistent(dealt: Case, pins: [Size]) {
+  require every at in pins { at < dealt.file.size }
+  require pins.size < chain_length(dealt.number)
+  claim judge.judge(pick(dealt.file, pins)) == :consistent
+
+  spec pinned = pick(dealt.file, pins)
+  evidence.pins_inherit(dealt.file, pins, pinned, dealt.solution.size)
+  judge.a_contradiction_takes_a_whole_chain(pinned, dealt.solution.size)
+}
+
+// Every proof of a later case is longer than an earlier case's solution.
+pub proof fn later_cases_need_more_pins(earlier: Case, later: Case, pins: [Size]) {
+  require earlier.number < later.number and every at in pins { at < later.file.size }
+  claim if judge.judge(pick(later.file, pins)) == :proof { pins.size > earlier.solution.size }
+
+  if pins.size < chain_length(later.number) { fewer_pins_are_consistent(later, pins) }
 }
 
 // `decoys` is how many innocent chains are as short of times as the guilty one.
@@ -71,6 +97,8 @@ const tries_per_morning = 30
 
 // The same seed and number always give the same case.
 pub fn deal(seed: u32, number: CaseNumber) -> Case {
+  claim result.number == number
+
   var rng = random.stream(seed, number)
   level = difficulty(number)
   loop {
@@ -85,6 +113,8 @@ pub fn deal(seed: u32, number: CaseNumber) -> Case {
 
 // Tells the lie in a random entry, and returns the case if its shortest proof has the right length.
 fn try_lie(edit rng: Rng, log: [Record], lie: Lie, number: CaseNumber) -> Case? {
+  claim if result is some(dealt) { dealt.number == number }
+
   truth = try rng.choice(log.filter(record => record.ledger() == :checklist))
   entry = try forgery.falsify(edit rng, truth, lie, log)
   var file = log.map(record => if record == truth { entry } else { as_written(record) })
@@ -94,11 +124,12 @@ fn try_lie(edit rng: Rng, log: [Record], lie: Lie, number: CaseNumber) -> Case? 
   guilty = try rng.choice(candidates.filter(chain => chain.shortfall >= least_shortfall))
   decoys = rng.sample(candidates.filter(chain => not chain.is_broken()), difficulty(number).decoys)
   hide_times(edit file, guilty, decoys)
-  if chains.shortest_broken(file)?.links.size != length { return none }
 
   // Sorting comes last, so that a record's place in the list gives away no time that's hidden.
   order = List.filled_by(file.size, at => Size(at)).sorted_by(at => filing_key(file[at]))
   filed = order.map(at => file[at])
+  if not shortcuts.has_none(filed, length) { return none }
+
   true_times = order.map(at => morning.true_time(log[at]))
   forged = order.find_where(at => log[at] == truth) else panic("the entry came from the log")
   solution: List<Size> = guilty.links.map(at => order.find(at) else panic("every record is filed"))
@@ -106,6 +137,7 @@ fn try_lie(edit rng: Rng, log: [Record], lie: Lie, number: CaseNumber) -> Case? 
   var honest = copy filed
   honest[forged] = if filed[forged].time is none { Record { ..truth, time: none } } else { truth }
   if not timeline.fits(true_times, honest, none) { panic("the honest records disagree") }
+  if not judge.fit_in_a_day(filed) { panic("the waits run past midnight") }
   if judge.judge(pick(filed, solution)) != :proof { panic("the solution isn't a proof") }
 
   // So a lie about a time can't have been rubbed out, since no contradiction would be left.
@@ -116,6 +148,7 @@ fn try_lie(edit rng: Rng, log: [Record], lie: Lie, number: CaseNumber) -> Case? 
   }
 
   Case {
+    number,
     file: filed,
     true_times,
     forged,

@@ -45,6 +45,11 @@ test "the first cases are fair, whatever the seed" (seed: u32) {
   check_case(seed, each(1, 2))
 }
 
+test "the later cases are fair, whatever the seed" (seed: u32) {
+  set_time_limit(120s)
+  check_case(seed, 3 + seed % 4)
+}
+
 test "the judge and the model agree on whether any pins disagree" (seed: u32, picks: List<u8>) {
   dealt = deal(seed, 2)
   positions = Set.of(dealt.solution[seed % 2..] + picks.map(pick => Size(pick % dealt.file.size)))

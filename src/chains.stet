@@ -21,10 +21,6 @@ pub fn all_chains(file: [Record]) -> List<Chain> {
   found
 }
 
-pub fn shortest_broken(file: [Record]) -> Chain? {
-  all_chains(file).filter(chain => chain.is_broken()).min_by(chain => chain.links.size)
-}
-
 data Follower { position: Size, wait: handbook.Wait }
 
 // The link from one freezer reading to the next is left out. Whatever waits for the second also

@@ -5,6 +5,11 @@ const file = [
   Record { event: :cooked(:fries, 33, 1, 44), signer: :gus },
 ]
 
+// What the search finds is the model for shortcuts.stet, which counts links another way.
+pub fn shortest_broken(log: [Record]) -> Chain? {
+  all_chains(log).filter(chain => chain.is_broken()).min_by(chain => chain.links.size)
+}
+
 test "a chain runs from one written time to another, and may pass through a third" {
   expect all_chains(file) == [
     Chain { links: [1, 2], shortfall: 0 },

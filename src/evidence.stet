@@ -44,3 +44,54 @@ pub spec fn is_broken(file: [Record], links: [Int]) -> Bool {
 pub spec fn is_relevant(file: [Record], at: Int) -> Bool {
   any path: Trail { is_broken(file, path.links) and path.links.has(at) }
 }
+
+// No chain of fewer than `length` records breaks the handbook.
+pub spec fn breaks_no_sooner(file: [Record], length: Int) -> Bool {
+  every trail: Trail {
+    if is_broken(file, trail.links) { trail.links.size >= length }
+  }
+}
+
+// No chain of waits runs past midnight, so none goes round in a circle.
+pub spec fn ends_within_the_day(file: [Record]) -> Bool {
+  every trail: Trail {
+    if is_chain(file, trail.links) { soonest(file, trail.links) <= last_minute }
+  }
+}
+
+// `pins` are the records at these positions of the file.
+pub spec fn are_picked(file: [Record], positions: [Size], pins: [Record]) -> Bool {
+  pins.size == positions.size
+    and every k in 0..pins.size { positions[k] < file.size and pins[k] == file[positions[k]] }
+}
+
+// What's true of all of a file's chains is true of those among any pins from it.
+pub proof fn pins_inherit(file: [Record], positions: [Size], pins: [Record], length: Int) {
+  require are_picked(file, positions, pins)
+  claim if ends_within_the_day(file) { ends_within_the_day(pins) }
+  claim if breaks_no_sooner(file, length) { breaks_no_sooner(pins, length) }
+
+  prove every trail: Trail {
+    if is_chain(pins, trail.links) {
+      (if ends_within_the_day(file) { soonest(pins, trail.links) <= last_minute })
+        and (if breaks_no_sooner(file, length) and is_broken(pins, trail.links) {
+          trail.links.size >= length
+        })
+    }
+  } by {
+    spec filed = Trail { links: in_file(file, positions, pins, trail.links) }
+    prove is_chain(file, filed.links)
+    prove is_broken(file, filed.links) == is_broken(pins, trail.links)
+  }
+}
+
+// A chain of pins, as a chain of the file that they came from.
+spec fn in_file(file: [Record], positions: [Size], pins: [Record], links: [Int]) -> [Int] {
+  require are_picked(file, positions, pins) and is_chain(pins, links)
+  claim result.size == links.size and every k in 0..links.size { result[k] == positions[links[k]] }
+  claim is_chain(file, result) and soonest(file, result) == soonest(pins, links)
+
+  last = links.size - 1
+  if last == 0 { return [positions[links[0]]] }
+  in_file(file, positions, pins, links[..last]) + [positions[links[last]]]
+}

@@ -26,6 +26,15 @@ pub fn judge(pins: [Record]) -> Verdict {
   if involved == pins.size { :proof } else { :cluttered(pins.size - involved) }
 }
 
+// Whether all the waits among these records can be over by midnight.
+pub fn fit_in_a_day(pins: [Record]) -> Bool {
+  claim result == evidence.ends_within_the_day(pins)
+
+  found = windows(pins)
+  proof windows_open_within_the_day(pins, found)
+  found.all(window => window.earliest <= last_minute)
+}
+
 // Works out when each record can have happened, from these records and the handbook alone.
 pub fn windows(pins: [Record]) -> List<Window> {
   claim are_justified(pins, result) and are_settled(pins, result)

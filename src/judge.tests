@@ -55,5 +55,7 @@ test "of two warm readings, only one that the entry contradicts is relevant" {
 
 test "two people can't have let each other in" {
   gus = Record { event: :let_in(:gus), signer: :mara }
-  expect judge([gus, Record { event: :let_in(:mara), signer: :gus }]) == :proof
+  mara = Record { event: :let_in(:mara), signer: :gus }
+  expect judge([gus, mara]) == :proof
+  expect fit_in_a_day([gus, arrival]) and not fit_in_a_day([gus, mara])
 }

@@ -36,6 +36,57 @@ pub proof fn a_stray_pin_is_refused(pins: [Record], stray: Size) {
   prove not found[stray].is_impossible()
 }
 
+// Without circles, a contradiction takes as many pins as its chain has links.
+pub proof fn a_contradiction_takes_a_whole_chain(pins: [Record], length: Int) {
+  require evidence.ends_within_the_day(pins) and evidence.breaks_no_sooner(pins, length)
+  claim judge(pins) == :consistent or pins.size >= length
+
+  spec found = windows(pins)
+  relevant_pins_are_accepted(pins)
+  windows_open_within_the_day(pins, found)
+  prove every trail: Trail {
+    if is_broken(pins, trail.links) { pins.size >= length }
+  } by {
+    windows_rise(pins, found, trail.links)
+    pigeonhole_in_range(trail.links, at => at, 0, pins.size)
+  }
+}
+
+// Each window along a chain opens later than those before it, so no pin comes up twice.
+proof fn windows_rise(pins: [Record], found: [Window], links: [Int]) {
+  require are_justified(pins, found) and are_settled(pins, found) and is_chain(pins, links)
+  require every window in found { window.earliest <= last_minute }
+  claim every k in 0..links.size {
+    every j in 0..k { found[links[j]].earliest < found[links[k]].earliest }
+  }
+
+  if links.size > 1 {
+    windows_rise(pins, found, links[..links.size - 1])
+    prove is_settled(pins, found, links[links.size - 2], links[links.size - 1])
+  }
+}
+
+proof fn windows_open_within_the_day(pins: [Record], found: [Window]) {
+  require are_justified(pins, found) and are_settled(pins, found)
+  claim evidence.ends_within_the_day(pins)
+    == every window in found { window.earliest <= last_minute }
+
+  prove every at in 0..pins.size {
+    if evidence.ends_within_the_day(pins) { found[at].earliest <= last_minute }
+  } by {
+    spec trail = Trail { links: lead_in(pins, found, at, found[at].earliest) }
+    prove is_chain(pins, trail.links) and soonest(pins, trail.links) <= last_minute
+  }
+
+  prove every trail: Trail {
+    if is_chain(pins, trail.links) and every window in found { window.earliest <= last_minute } {
+      soonest(pins, trail.links) <= last_minute
+    }
+  } by {
+    chain_holds_back(pins, found, trail.links)
+  }
+}
+
 proof fn impossible_is_relevant(pins: [Record], found: [Window]) {
   require are_justified(pins, found) and are_settled(pins, found)
   claim every at in 0..pins.size { found[at].is_impossible() == is_relevant(pins, at) }
