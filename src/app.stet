@@ -2,6 +2,7 @@
 import ./audit { Audit, Stars }
 import ./browser { Browser }
 import ./cases { CaseNumber }
+import ./judge
 import ./records
 
 pub type Page = briefing | desk | board | closed | report
@@ -27,12 +28,25 @@ pub data App {
 }
 
 pub fn App.new(seed: u32, number: CaseNumber) -> App {
+  claim result.number == number and result.audit.dealt.number == number
+
   App { seed, number, audit: Audit.new(cases.deal(seed, number)) }
 }
 
 pub fn App.accuse(edit self) {
+  // The page turns for every proof, and for nothing else.
+  claim @page
+    == if judge.judge(cases.pick(@audit.dealt.file, @audit.pins)) == :proof {
+      Page.closed
+    } else {
+      old @page
+    }
+
+  claim @audit.pins == old @audit.pins
+
   // That's a slip of the finger, so it costs nothing.
   if @audit.pins.size < 2 {
+    proof cases.fewer_pins_are_consistent(@audit.dealt, @audit.pins)
     @notice = "Pin at least two records first, with Space."
     return
   }
@@ -58,6 +72,10 @@ pub fn App.nudge(edit self) {
 
 // Leaves a closed case, for the next one or for the report that ends the tour.
 pub fn App.move_on(edit self) {
+  claim if old @number < cases.last_case {
+    @number == old @number + 1 and @audit.dealt.number == @number
+  }
+
   @results.push(Result { number: @number, stars: @audit.stars })
   if @number == cases.last_case {
     @page = :report

@@ -16,9 +16,15 @@ pub type Audit {
   pub readonly is_closed: Bool = false,
 }
   claim every at in @pins { at < @dealt.file.size }
+  claim @pins.all_distinct(at => at)
   // Only a proof closes a case, and the entry that's then exposed is one that the player pinned.
   claim if @is_closed {
     judge.judge(cases.pick(@dealt.file, @pins)) == :proof and @pins.has(@dealt.forged)
+  }
+  // It takes a whole chain, and pinning everything won't do.
+  claim if @is_closed {
+    @pins.size >= cases.chain_length(@dealt.number)
+      and any at in 0..@dealt.file.size { not @pins.has(at) }
   }
 
 pub fn Audit.new(take dealt: Case) -> Audit { Audit { dealt } }
@@ -26,6 +32,9 @@ pub fn Audit.new(take dealt: Case) -> Audit { Audit { dealt } }
 // The pins of a closed case are its proof, so they stay as they are.
 pub fn Audit.toggle_pin(edit self, at: Size) {
   require at < @dealt.file.size
+  claim every other: Size {
+    @pins.has(other) == ((old @pins).has(other) != (other == at and not @is_closed))
+  }
 
   if @is_closed { return }
   if @pins.has(at) { @pins.retain(pin => pin != at) } else { @pins.push(at) }
@@ -44,6 +53,13 @@ pub fn Audit.accuse(edit self) -> Verdict {
     cases.untouched_pins_are_consistent(@dealt, @pins)
   }
 
+  proof {
+    cases.a_proof_leaves_something_out(@dealt, @pins)
+    if @pins.size < cases.chain_length(@dealt.number) {
+      cases.fewer_pins_are_consistent(@dealt, @pins)
+    }
+  }
+
   if verdict == :proof { @is_closed = true } else { @lose_star() }
   verdict
 }
@@ -51,6 +67,14 @@ pub fn Audit.accuse(edit self) -> Verdict {
 // Gives away one more record of the solution, from the end back, and one that isn't pinned if it
 // can. Returns none, at no cost, if they've all been given.
 pub fn Audit.nudge(edit self) -> Size? {
+  claim if result is some(given) {
+    @dealt.solution.has(given) and not (old @hinted).has(given) and @hinted == old @hinted + [given]
+  } else {
+    every at in @dealt.solution { @hinted.has(at) }
+  }
+
+  claim @pins == old @pins
+
   left = @dealt.solution.filter(at => not @hinted.has(at))
   at: Size = try (left.last_where(each => not @pins.has(each)) else left.last())
   @hinted.push(at)

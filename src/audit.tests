@@ -28,6 +28,13 @@ test "a proof closes the case, and its pins then stay" {
   expect audit.pins.size == 4
 }
 
+test "pinning everything is refused, in either order" {
+  var audit = Audit.new(cases.deal(1, each(1, 6)))
+  everything = List.filled_by(audit.dealt.file.size, at => Size(at))
+  for at in each(everything, everything.reversed()) { audit.toggle_pin(at) }
+  expect audit.accuse() is :cluttered(_) and not audit.is_closed
+}
+
 test "nudges give away the whole solution, starting with what isn't pinned" {
   var audit = solved_but_for_one()
   expect audit.nudge() == audit.dealt.solution[0] and audit.stars == 4

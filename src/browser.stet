@@ -61,6 +61,10 @@ fn Filter.rank(self, record: Record) -> Int {
 
 // The positions in `file` of the records that are listed, in order.
 pub fn Browser.rows(self, file: [Record]) -> List<Size> {
+  claim if @place.filter == Filter {} {
+    every at in 0..file.size { result.has(at) }
+  }
+
   filter = @place.filter
   admitted = List.filled_by(file.size, at => Size(at)).filter(at => filter.admits(file, at))
   admitted.sorted_by(at => filter.rank(file[at]))
@@ -100,6 +104,9 @@ pub fn Browser.back(edit self) {
 }
 
 pub fn Browser.show_all(edit self, file: [Record]) {
+  // So `rows` lists every record, and none is hidden for good.
+  claim @place.filter == Filter {}
+
   @trail.clear()
   @refilter(file, Filter {})
 }

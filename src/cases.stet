@@ -43,6 +43,8 @@ pub type Case {
   claim @solution.size == chain_length(@number) and evidence.breaks_no_sooner(@file, @solution.size)
   // No records wait on each other in a circle, which would be a shortcut too.
   claim evidence.ends_within_the_day(@file)
+  // Some record has nothing to do with the lie.
+  claim any at in 0..@file.size { not evidence.is_relevant(@file, at) }
 
 pub fn pick(file: [Record], positions: [Size]) -> List<Record> { positions.map(at => file[at]) }
 
@@ -73,6 +75,22 @@ pub proof fn later_cases_need_more_pins(earlier: Case, later: Case, pins: [Size]
   claim if judge.judge(pick(later.file, pins)) == :proof { pins.size > earlier.solution.size }
 
   if pins.size < chain_length(later.number) { fewer_pins_are_consistent(later, pins) }
+}
+
+// Pinning everything is no proof, in whatever order it's pinned.
+pub proof fn a_proof_leaves_something_out(dealt: Case, pins: [Size]) {
+  require every at in pins { at < dealt.file.size }
+  claim if judge.judge(pick(dealt.file, pins)) == :proof {
+    any at in 0..dealt.file.size { not pins.has(at) }
+  }
+
+  spec pinned = pick(dealt.file, pins)
+  judge.relevant_pins_are_accepted(pinned)
+  prove every pin in 0..pins.size {
+    if evidence.is_relevant(pinned, pin) { evidence.is_relevant(dealt.file, pins[pin]) }
+  } by {
+    evidence.relevance_carries_over(dealt.file, pins, pinned, pin)
+  }
 }
 
 // `decoys` is how many innocent chains are as short of times as the guilty one.
@@ -138,6 +156,8 @@ fn try_lie(edit rng: Rng, log: [Record], lie: Lie, number: CaseNumber) -> Case? 
   honest[forged] = if filed[forged].time is none { Record { ..truth, time: none } } else { truth }
   if not timeline.fits(true_times, honest, none) { panic("the honest records disagree") }
   if not judge.fit_in_a_day(filed) { panic("the waits run past midnight") }
+  if judge.judge(filed) == :proof { panic("every record is relevant") }
+  proof judge.relevant_pins_are_accepted(filed)
   if judge.judge(pick(filed, solution)) != :proof { panic("the solution isn't a proof") }
 
   // So a lie about a time can't have been rubbed out, since no contradiction would be left.

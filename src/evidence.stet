@@ -85,6 +85,19 @@ pub proof fn pins_inherit(file: [Record], positions: [Size], pins: [Record], len
   }
 }
 
+// A pin that's relevant among the others is relevant in the whole file.
+pub proof fn relevance_carries_over(file: [Record], positions: [Size], pins: [Record], pin: Int) {
+  require are_picked(file, positions, pins) and 0 <= pin < pins.size and is_relevant(pins, pin)
+  claim is_relevant(file, positions[pin])
+
+  prove every trail: Trail {
+    if is_broken(pins, trail.links) and trail.links.has(pin) { is_relevant(file, positions[pin]) }
+  } by {
+    spec filed = Trail { links: in_file(file, positions, pins, trail.links) }
+    prove is_broken(file, filed.links) and filed.links.has(positions[pin])
+  }
+}
+
 // A chain of pins, as a chain of the file that they came from.
 spec fn in_file(file: [Record], positions: [Size], pins: [Record], links: [Int]) -> [Int] {
   require are_picked(file, positions, pins) and is_chain(pins, links)
