@@ -3,13 +3,19 @@
 import ./records { Record }
 
 // `probe` is a freezer and its temperature.
-data Reading { time: Int?, uses: List<Text>, readies: Text?, wait: Int, probe: (Text, Int)? = none }
+pub data Reading {
+  time: Int?,
+  uses: List<Text>,
+  readies: Text?,
+  wait: Int,
+  probe: (Text, Int)? = none,
+}
 
 const kinds: List<Text> = [
   "Crate", "Bin", "Tray", "Batch", "Freezer", "Till", "Fryer", "Grill", "Oven",
 ]
 
-fn read_record(record: Record) -> Reading {
+pub fn read_record(record: Record) -> Reading {
   text = record.text()
   words: List<Text> = text.replace(",", "").words().map(word => "{word}")
   var things = List<Text>()
@@ -38,6 +44,20 @@ fn read_record(record: Record) -> Reading {
   }
 
   Reading { time, uses: things, readies: none, wait: 0 }
+}
+
+// The number of the handbook's rule about a thing with this title.
+pub fn rule_about(title: Str) -> Int {
+  match title.cut(' ').0 {
+    "Crate" => 2
+    "Freezer" => 3
+    "Bin" => 4
+    "Tray" => 5
+    "Fryer" | "Grill" | "Oven" => 6
+    "Batch" => 7
+    "Till" => 8
+    else => 1
+  }
 }
 
 fn wait_after(text: Str, words: [Text]) -> Int? {

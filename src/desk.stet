@@ -4,8 +4,9 @@ import extra/tui { Style }
 import ./app { App }
 import ./browser { Filter, Link }
 import ./handbook
+import ./link_notes
 import ./look { run }
-import ./records { Ledger, Record, Thing }
+import ./records { Ledger, Record }
 
 // A record names four things at most, and a time.
 const link_keys: [Char; 5] = ['1', '2', '3', '4', '5']
@@ -97,30 +98,22 @@ fn link_panel(app: App) {
 
 // What the handbook makes of a link, or else how many records it leads to.
 fn link_note(file: [Record], at: Size, link: Link) -> Text {
-  record = file[at]
   others = (file.count(other => link.reaches(other)) - 1).with_noun("other record", "other records")
   :thing(thing) = link else return "{others} within {browser.nearby_minutes} min"
   rule = "(rule {handbook.rule_for(thing).number()})"
-  if handbook.start_of(record) is some(start) and start.thing == thing {
-    return "→ not ready until {start.wait} min after this {rule}"
+  match link_notes.note_on(file, at, thing) {
+    none => "in {others}"
+    some(:starts(wait)) => "→ not ready until {wait} min after this {rule}"
+    some(:waits_for(origin, wait)) => {
+      when = if file[origin].time is some(time) {
+        "at {records.clock(time)}"
+      } else {
+        "with no time"
+      }
+
+      "← not ready until {wait} min after {records.reference(file, origin)} {when} {rule}"
+    }
   }
-
-  if handbook.needs(record, thing) and origin_of(file, thing) is some((origin, wait)) {
-    when = if file[origin].time is some(time) { "at {records.clock(time)}" } else { "with no time" }
-    return "← not ready until {wait} min after {records.reference(file, origin)} {when} {rule}"
-  }
-
-  "in {others}"
-}
-
-// The record that started getting this thing ready, and its wait. Of a freezer's warm readings, the
-// last says the most.
-fn origin_of(file: [Record], thing: Thing) -> (Size, handbook.Wait)? {
-  for at, record in reverse file {
-    if handbook.start_of(record) is some(start) and start.thing == thing { return (at, start.wait) }
-  }
-
-  none
 }
 
 fn pin_summary(app: App) {

@@ -1,5 +1,6 @@
 // A Session runs the view with no terminal.
 import extra/tui { Frame }
+import ./auditor
 import ./handbook
 import ./records
 
@@ -43,6 +44,64 @@ test "the links say what the handbook asks of the selected record" {
   expect screen.contains("C1  05:13 ✓ Freezer 2 passed as cold by Kofi")
   expect screen.contains("2 Kofi        ← not ready until 5 min after S1 at 05:08 (rule 1)")
   expect player.press(down.repeat(4)).contains("→ not ready until 15 min after this (rule 6)")
+}
+
+// The notes that the model would write beside the record at `at`.
+fn model_notes(file: [records.Record], readings: [auditor.Reading], at: Size) -> List<Text> {
+  var notes = List<Text>()
+  if readings[at].readies is some(thing) {
+    notes.push(
+      "{thing} → not ready until {readings[at].wait} min after this (rule {auditor.rule_about(thing)})"
+    )
+  }
+
+  for thing in readings[at].uses {
+    origins =
+      List.filled_by(file.size, each => Size(each)).filter(each => readings[each].readies == thing)
+    origin = origins.sorted_by(each => (readings[each].time else 0) + readings[each].wait).last()
+      else panic("nothing readies {thing}")
+    when = if readings[origin].time is none {
+      "with no time"
+    } else {
+      "at {file[origin].time_text()}"
+    }
+
+    wait = "{readings[origin].wait} min after {records.reference(file, origin)} {when}"
+    notes.push("{thing} ← not ready until {wait} (rule {auditor.rule_about(thing)})")
+  }
+
+  notes
+}
+
+// The rows that have this phrase, without their frames and padding.
+fn rows_with(screen: Str, phrase: Str) -> List<Text> {
+  rows = screen.lines().filter(row => row.contains(phrase))
+  rows.map(row => row.replace("│", " ").words().list().join(" "))
+}
+
+fn check_notes(seed: u32, number: cases.CaseNumber) {
+  var player = Player.on_tour(seed, number)
+  file = copy player.game.audit.dealt.file
+  readings = file.map(auditor.read_record)
+  for at in 0..file.size {
+    rows = rows_with(player.press(if at == 0 { "" } else { down }), "not ready")
+    shown = rows.map(row => "{row[2..]}")  // Each begins with its key.
+    expect shown.sorted() == model_notes(file, readings, at).sorted()
+  }
+}
+
+test "every record's notes are those that the model would write" (seed: u32) {
+  set_time_limit(120s)
+  check_notes(seed, 2)
+}
+
+test "so are those of a whole tour, with its freezers that have two warm readings" {
+  set_time_limit(120s)
+  number = each(1..=cases.last_case)
+  warm = cases.deal(1, number).file
+    .filter(record => record.event is :measured(1, degrees) and degrees > -18)
+  expect number != 1 or warm.size == 2
+  check_notes(1, number)
 }
 
 test "a number follows a link, and Esc or Backspace goes back" {
