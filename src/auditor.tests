@@ -98,6 +98,16 @@ fn waits(readings: [Reading]) -> List<(Int, Int, Int)> {
 
 pub fn waits_in(file: [Record]) -> List<(Int, Int, Int)> { waits(file.map(read_record)) }
 
+// When the record at `at` happened: as it says, or else as soon as the others allow, if they say.
+pub fn time_at_best(readings: [Reading], at: Int) -> Int? {
+  if readings[at].time is some(time) { return time }
+
+  incoming = waits(readings).filter(((_, later, _)) => later == at)
+  incoming
+    .filter_map(((earlier, _, wait)) => time_at_best(readings, earlier).map(time => time + wait))
+    .max()
+}
+
 // The fewest records that can't all be true, or none if there's no contradiction.
 pub fn smallest_contradiction(file: [Record]) -> Int? {
   readings = file.map(read_record)

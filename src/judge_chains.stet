@@ -52,6 +52,21 @@ pub proof fn a_contradiction_takes_a_whole_chain(pins: [Record], length: Int) {
   }
 }
 
+// Sorting by `earliest` puts each pin after all that it waits for.
+pub proof fn windows_follow_the_waits(pins: [Record]) {
+  claim if evidence.ends_within_the_day(pins) {
+    every earlier in 0..pins.size {
+      every later in 0..pins.size {
+        if gap(pins, earlier, later) > 0 {
+          windows(pins)[earlier].earliest < windows(pins)[later].earliest
+        }
+      }
+    }
+  }
+
+  windows_open_within_the_day(pins, windows(pins))
+}
+
 // Each window along a chain opens later than those before it, so no pin comes up twice.
 proof fn windows_rise(pins: [Record], found: [Window], links: [Int]) {
   require are_justified(pins, found) and are_settled(pins, found) and is_chain(pins, links)

@@ -1,6 +1,8 @@
 // A Session runs the view with no terminal.
+import random
 import extra/tui { Frame }
 import ./auditor
+import ./chains
 import ./handbook
 import ./records
 
@@ -135,6 +137,62 @@ test "pins show in the list, and come off on the board" {
   expect player.press("b").contains("Kofi needs 5 min after S1 (rule 1): 05:13 at best")
   expect player.press(" " + escape).contains("Pinned: C1  ")
   expect player.press("bcb").contains("Nothing is pinned")
+}
+
+// The sums that the model would write on the board, each with the pin that it leads to.
+fn model_sums(file: [records.Record], pins: [Size], is_closed: Bool) -> List<Text> {
+  pinned = pins.map(at => file[at])
+  readings = pinned.map(auditor.read_record)
+  auditor.waits_in(pinned).map(((earlier, later, wait)) => {
+    thing =
+      readings[earlier].readies else readings[earlier].probe?.0 else panic("it starts something")
+    origin = records.reference(file, pins[earlier])
+    var sum = "{thing} needs {wait} min after {origin} (rule {auditor.rule_about(thing)})"
+    if auditor.time_at_best(readings, earlier) is some(time) {
+      sum += ": {records.clock(time + wait)} at best"
+      if is_closed and readings[later].time is some(written) and written < time + wait {
+        sum = "✗ {sum}, {time + wait - written} min too late"
+      }
+    }
+
+    "{sum} for {records.reference(file, pins[later])}"
+  })
+}
+
+fn sums_on(screen: Str) -> List<Text> {
+  var sums = List<Text>(), waiting = List<Text>()
+  for row in rows_with(screen, " ") {
+    if row.contains(" needs ") { waiting.push(row) }
+    ["●", pin, ..] = row.words().list() else continue
+    for sum in waiting { sums.push("{sum} for {pin}") }
+    waiting.clear()
+  }
+
+  sums
+}
+
+test "the board's sums are those that the model would write" (seed: u32, percent: u8) {
+  set_time_limit(120s)
+  var player = Player.on_tour(seed, 2 + seed % 3, (80, 250)), rng = random.new(seed)
+  file = copy player.game.audit.dealt.file
+  pins =
+    rng.sample(List.filled_by(file.size, at => Size(at)), file.size * (100 - percent % 100) / 100)
+  for at in pins { player.game.audit.toggle_pin(at) }
+  screen = player.press("b")
+  expect sums_on(screen).sorted() == model_sums(file, pins, false).sorted()
+  expect rows_with(screen, "●").size == pins.size
+}
+
+test "the closing page marks just the sums that break, whichever witnesses are pinned" (seed: u32) {
+  set_time_limit(120s)
+  var player = Player.on_tour(seed, 1 + seed % 4, (80, 250))
+  file = copy player.game.audit.dealt.file
+  broken = chains.all_chains(file).filter(chain => chain.is_broken())
+  pins = Set.of(broken.flat_map(chain => chain.links)).keys()
+  for at in pins { player.game.audit.toggle_pin(at) }
+  sums = sums_on(player.press("a"))
+  expect sums.sorted() == model_sums(file, pins, true).sorted()
+  expect sums.any(sum => sum.starts_with("✗"))
 }
 
 test "a refusal says why, until the next key" {
