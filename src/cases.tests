@@ -12,6 +12,12 @@ fn check_case(seed: u32, number: CaseNumber) {
   entry = dealt.file[dealt.forged]
   expect entry.ledger() == :checklist and entry != dealt.truth and lie_in(dealt) == dealt.lie
 
+  // Machines always stamp the time, and no two records go by one name.
+  expect dealt.file.all(record => record.signer is not none or record.time is not none)
+  expect dealt.file.all(record => record.ledger() != :receipts or record.time is not none)
+  names = List.filled_by(dealt.file.size, at => records.reference(dealt.file, at))
+  expect Set.of(names).size == dealt.file.size
+
   // It can be solved from the words on the screen, with no shortcut, and only one entry is false.
   expect auditor.smallest_contradiction(dealt.file) == number + 1
   expect dealt.solution.size == number + 1
@@ -83,4 +89,23 @@ test "a seed repeats its case, and another seed doesn't" {
 
 test "managers tell every kind of lie" {
   expect Set.of(List.filled_by(30, seed => lie_in(deal(u32(seed), 2)))).size == Lie.all.size
+}
+
+test "a record's place in the list doesn't give away its hidden time" {
+  var in_true_order = 0
+  for seed in 0..40 {
+    dealt = deal(u32(seed), 3)
+    positions = List.filled_by(dealt.file.size, at => Size(at))
+    [first, second] = positions.filter(at => dealt.file[at].event is :let_in(_))
+      else panic("two of the six have no badge")
+    if dealt.true_times[first] < dealt.true_times[second] { in_true_order += 1 }
+  }
+
+  expect 10 <= in_true_order <= 30
+}
+
+test "innocent checklist entries lose their times too" {
+  dealt = deal(1, each(3..=last_case))
+  innocent = dealt.file.filter(record => not pick(dealt.file, dealt.solution).has(record))
+  expect innocent.any(record => record.ledger() == :checklist and record.time is none)
 }

@@ -51,7 +51,9 @@ test "the player reads the numbers that the rules use" {
     == "Before it cooks, a fryer heats for 15 minutes, a grill for 10 and an oven for 20."
   expect Rule.batches.text()
     .ends_with("fries cook for 4 minutes, patties for 6 and biscuits for 12.")
-  expect Rule.freezers.text().contains("-18°C") and Rule.freezers.text().contains("2 minutes")
+  expect Rule.freezers.text()
+    == "A freezer can't be passed or stocked until it's down to -18°C. It only gets colder, "
+      + "and each degree takes at least 2 minutes."
   (rule, minutes) =
     each((Rule.staff, 5), (Rule.crates, 6), (Rule.bins, 10), (Rule.trays, 8), (Rule.tills, 7))
   expect rule.text().contains(" {minutes} minutes")

@@ -230,6 +230,7 @@ fn check_confession(seed: u32, number: cases.CaseNumber) {
   entry = dealt.file[dealt.forged]
   expect said.join(" ") == "{entry.time_text()} {entry.text()}"
   expect truth.join(" ") == "{dealt.truth.time_text()} {dealt.truth.text()}"
+  expect rows_with(screen, " ").join(" ").contains(story.confession(dealt.lie))
 }
 
 test "the closing page's truth differs from the false entry in one word" (seed: u32) {
