@@ -3,7 +3,7 @@
 import ./handbook
 import ./records { Record, last_minute }
 
-// Positions in a file of records.
+// Positions in a file of records. A claim says `every trail: Trail` to speak of all chains.
 pub spec data Trail { links: [Int] }
 
 // Each record has to wait for the one before it. A chain may go round a circle more than once.

@@ -31,9 +31,6 @@ pub proof fn a_stray_pin_is_refused(pins: [Record], stray: Size) {
   }
 
   claim judge(pins) != :proof
-
-  spec found = windows(pins)
-  prove not found[stray].is_impossible()
 }
 
 // Without circles, a contradiction takes as many pins as its chain has links.
@@ -142,11 +139,11 @@ proof fn lead_out(pins: [Record], found: [Window], links: [Int], at: Int) {
   decreases max(last_minute + 1 - soonest(pins, links), 0)
 
   spec last = links[links.size - 1]
+  spec next = range_list(0, pins.size).find_where(each => hurries(pins, found, last, each))
   if soonest(pins, links) > not_after(pins, last) {
-    spec path = Trail { links }
-    prove is_broken(pins, path.links) and path.links.has(at)
-  } else if range_list(0, pins.size).find_where(each => hurries(pins, found, last, each))
-      is some(later) {
+    // It's broken already, so this is the chain that makes the pin relevant.
+    prove is_broken(pins, links)
+  } else if next is some(later) {
     lead_out(pins, found, links + [later], at)
   }
 }
@@ -156,10 +153,7 @@ proof fn chain_holds_back(pins: [Record], found: [Window], links: [Int]) {
   require are_justified(pins, found) and are_settled(pins, found) and is_chain(pins, links)
   claim found[links[links.size - 1]].earliest >= min(soonest(pins, links), last_minute + 1)
 
-  if links.size > 1 {
-    chain_holds_back(pins, found, links[..links.size - 1])
-    prove is_settled(pins, found, links[links.size - 2], links[links.size - 1])
-  }
+  if links.size > 1 { chain_holds_back(pins, found, links[..links.size - 1]) }
 }
 
 // Works back along a chain that overruns its last pin's window.
@@ -170,8 +164,5 @@ proof fn broken_is_impossible(pins: [Record], found: [Window], links: [Int], las
   claim every at in links { found[at].is_impossible() }
 
   chain_holds_back(pins, found, links)
-  if last > 0 {
-    prove is_settled(pins, found, links[last - 1], links[last])
-    broken_is_impossible(pins, found, links[..last], last - 1)
-  }
+  if last > 0 { broken_is_impossible(pins, found, links[..last], last - 1) }
 }

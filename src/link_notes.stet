@@ -54,7 +54,6 @@ fn origin_of(file: [Record], thing: Thing) -> (Size, Wait)? {
 
   var slowest: (Size, Wait)? = none, latest = 0
   for at, record in file {
-    invariant is_slowest(file, thing, at, slowest)
     invariant latest
       == if slowest is some((origin, wait)) { not_before(file, origin) + wait } else { 0 }
 

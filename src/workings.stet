@@ -30,7 +30,6 @@ pub fn work_out(file: [Record], pins: [Size]) -> List<Working> {
   var done = List<Working>()
   for index, at in order {
     invariant done.map(working => working.at) == order[..index]
-    invariant are_worked_out(file, done)
 
     done.push(work_out_one(file, done, at))
   }
@@ -57,8 +56,6 @@ fn in_order(file: [Record], pins: [Size]) -> List<Size> {
       }
     }
   } by {
-    prove 0 <= order[above] < pins.size and 0 <= order[below] < pins.size
-    prove windows[order[above]].earliest <= windows[order[below]].earliest
     prove evidence.gap(pinned, order[below], order[above]) == 0
   }
 

@@ -38,9 +38,6 @@ proof fn earliest_is_never_beaten(
   claim if rows[row].earliest is some(earliest) { earliest <= times[row] }
   decreases row
 
-  spec pinned = rows[..count].map(each => file[each.at])
-  prove is_worked_out(file, rows[..row], rows[row])
-  prove timeline.explains_one(times, pinned, none, row)
   prove every step in rows[row].steps {
     if step.ready is some(ready) { ready <= times[row] }
   } by {
@@ -50,7 +47,6 @@ proof fn earliest_is_never_beaten(
       }
     } by {
       earliest_is_never_beaten(file, rows, count, times, above)
-      prove handbook.wait(pinned[above], pinned[row]) == step.start.wait
     }
   }
 }
