@@ -20,7 +20,7 @@ pub fn note_on(file: [Record], at: Size, thing: Thing) -> Note? {
 
   // The wait that's shown is the one that the judge applies.
   claim if result is some(:starts(wait)) {
-    every user in file {
+    wait_for(thing, file[at]) == wait and every user in file {
       if handbook.needs(user, thing) { handbook.wait(file[at], user) == wait }
     }
   }
