@@ -3,7 +3,8 @@
 ## Open questions about the spec
 - **What is an "irrelevant" record?** Here it's a pinned record that isn't on any chain of pinned
   records that breaks the handbook. So a second receipt that shows the same lie is accepted, though
-  the proof would stand without it. The stricter reading would refuse it.
+  the proof would stand without it. The stricter reading would refuse it. A chain may pass through a
+  record that has a time, so a later record counts if the first one's waits alone make it too early.
 - **Which entry is falsified?** Always a checklist entry, as the spec's first line has it. The player
   needn't single it out: a proof always includes it, and the manager then owns up.
 
