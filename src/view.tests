@@ -130,6 +130,12 @@ test "a search takes every letter, and can be kept or cleared" {
   expect player.press(escape).contains("╭ Kofi · ")
 }
 
+test "a search for one freezer doesn't list the other" {
+  var player = Player.new()
+  screen = player.press("/Freezer 1")
+  expect screen.contains("Freezer 1 passed") and not screen.contains("Freezer 2")
+}
+
 test "pins show in the list, and come off on the board" {
   var player = Player.new()
   screen = player.press(" 2 ")
