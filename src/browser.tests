@@ -1,3 +1,6 @@
+import random
+import ./cases
+
 const file = [
   Record { event: :switched_on(:fries, 1), signer: :mara, time: 370 },
   Record { event: :cooked(:fries, 33, 1, 44), signer: :gus },
@@ -16,6 +19,26 @@ test "records are filtered by ledger and by words, and sorted by time" {
   expect listed(Filter { ledger: :staff, search: "gus" }) == [3]
   expect listed(Filter { search: "é" }).is_empty()
   expect listed(Filter { is_by_time: true }) == [3, 2, 0, 4, 1]
+}
+
+// What a player can search for: the record's people and things, and its time.
+fn details_of(record: Record) -> List<Text> {
+  record.things().map(thing => thing.title()) + [record.time_text()]
+}
+
+fn check_search(dealt: [Record], details: [Text]) {
+  browser = Browser { place: Place { filter: Filter { search: details.join(" ") } } }
+  expect cases.pick(dealt, browser.rows(dealt))
+    == dealt.filter(record => details.all(detail => details_of(record).has(detail)))
+}
+
+test "a search for names, things and times lists just the records that have them all" (seed: u32) {
+  set_time_limit(120s)
+  dealt = cases.deal(seed, 1 + seed % 5).file
+  var rng = random.new(seed)
+  for record in rng.sample(dealt, 12) {
+    check_search(dealt, rng.sample(details_of(record), rng.between(1, 3)))
+  }
 }
 
 test "a link lists a thing's origin first, or the records within ten minutes" {
