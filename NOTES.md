@@ -26,6 +26,8 @@
 - Badges, freezer readings and receipts always have times. Other records may not, whether they're
   guilty or innocent.
 - The proof that nudges reveal breaks its rule by at least 3 minutes. Any other is accepted from 1.
+- A search lists the rows that have all of its words, even half typed. A number after a kind of thing,
+  as in "Fryer 1", has to be that thing's own.
 - A case starts with five stars and never drops below one. Accusing with fewer than two pins is free.
 - A refusal says how many pins are irrelevant, but not which.
 - The board shows its sums at once, but marks the broken one only after the case is closed.

@@ -42,7 +42,6 @@ pub fn Link.reaches(self, record: Record) -> Bool {
   }
 }
 
-// A search lists the records whose rows have all of its words.
 fn Filter.admits(self, file: [Record], at: Size) -> Bool {
   record = file[at]
   if @ledger is some(ledger) and record.ledger() != ledger { return false }
@@ -50,7 +49,26 @@ fn Filter.admits(self, file: [Record], at: Size) -> Bool {
   if @search.is_blank() { return true }
 
   row = "{records.reference(file, at)} {record.time_text()} {record.text()}".lower_ascii()
-  @search.lower_ascii().words().all(word => row.contains(word))
+  search_terms(@search, record).all(term => row.contains(term))
+}
+
+// The words that the record's row must have. A label stays with its kind of thing, as in "fryer 1",
+// so that a 1 elsewhere in the row won't do.
+fn search_terms(search: Str, record: Record) -> List<Text> {
+  titles = record.things().map(thing => thing.title().lower_ascii())
+  var terms = List<Text>()
+  for word in search.lower_ascii().words() {
+    is_label = word.parse_digits(10) is not none and not word.starts_with("0")
+    if is_label
+        and terms.last() is some(kind)
+        and titles.any(title => title.starts_with("{kind} ")) {
+      terms[terms.size - 1] += " {word}"
+    } else {
+      terms.push(word)
+    }
+  }
+
+  terms
 }
 
 // A thing's own origin comes before the records that use it. Records with no time come last.

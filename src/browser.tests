@@ -21,6 +21,12 @@ test "records are filtered by ledger and by words, and sorted by time" {
   expect listed(Filter { is_by_time: true }) == [3, 2, 0, 4, 1]
 }
 
+test "a search finds what's half typed, and a number that's no label anywhere in the row" {
+  expect listed(Filter { search: each("tray", "tray 3", "TRAY  33", "gus 33") }) == [1]
+  expect listed(Filter { search: each("till 06", "till 06:2", "44 till") }) == [4]
+  expect listed(Filter { search: "tray 4" }).is_empty()
+}
+
 // What a player can search for: the record's people and things, and its time.
 fn details_of(record: Record) -> List<Text> {
   record.things().map(thing => thing.title()) + [record.time_text()]
