@@ -136,6 +136,12 @@ test "a search for one freezer doesn't list the other" {
   expect screen.contains("Freezer 1 passed") and not screen.contains("Freezer 2")
 }
 
+test "when nothing matches, the key that's advised brings the records back" {
+  var player = Player.new()
+  key = words_after(player.press(each("/zz", "/zz\r")), "No records match. Press")[0]
+  expect player.press(if key == "Esc" { escape } else { key }).contains("32 of 32")
+}
+
 test "pins show in the list, and come off on the board" {
   var player = Player.new()
   screen = player.press(" 2 ")
