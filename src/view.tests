@@ -343,3 +343,29 @@ test "only the keys for pins change them, at any size of screen" (
       or player.game.number != number
   }
 }
+
+// The letters and digits that the desk offers as keys. A letter stands alone, and a digit begins
+// its row. The rows that repeat the player's search are left out.
+fn typed_keys_on(screen: Str) -> List<Text> {
+  var keys = List<Text>()
+  for row in rows_with(screen, " ") {
+    if row.starts_with("╭") or row.starts_with("Search:") { continue }
+    for at, word in row.words().list() {
+      if word.size == 1 and (word[0].is_letter() or (at == 0 and word[0].is_digit())) {
+        keys.push(word)
+      }
+    }
+  }
+
+  keys
+}
+
+test "the screen offers no key that an open search would take as text" (choices: List<u8>) {
+  set_time_limit(120s)
+  var player = Player.new()
+  expect Set.of(typed_keys_on(player.press(""))).has_all(Set.of(["1", "t", "n", "b"]))
+  for key in ["/"] + choices.map(choice => game_keys[choice % game_keys.size]) {
+    screen = player.press(key)
+    if player.game.is_searching { expect typed_keys_on(screen) == [] }
+  }
+}
