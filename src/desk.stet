@@ -1,4 +1,5 @@
-// The screen on which the player browses the records.
+// The screen on which the player browses the records. An open search takes every letter and digit,
+// so none is offered as a key until it's closed.
 import extra/term_ui as ui
 import extra/tui { Style }
 import ./app { App }
@@ -55,7 +56,8 @@ fn record_list(edit app: App) {
   rows = app.browser.rows(file)
   ui.panel("{list_title(app)} · {rows.size} of {file.size}", height: :fill, () => {
     if rows.is_empty() {
-      return ui.label(" No records match. Press x to show them all.", style: look.muted)
+      way_out = if app.is_searching { "Esc to go back" } else { "x to show them all" }
+      return ui.label(" No records match. Press {way_out}.", style: look.muted)
     }
 
     row = ui.list("records", rows.size, app.browser.place.row, takes_focus: false, item => {
@@ -87,8 +89,9 @@ fn link_panel(app: App) {
   ui.panel(title, height: :fixed(link_keys.size + 2), () => {
     at = selected else return
     for index, link in browser.links_of(file[at]) {
+      key = if app.is_searching { ' ' } else { link_keys[index] }
       look.line([
-        run(" {link_keys[index]} ", look.key_style),
+        run(" {key} ", look.key_style),
         run(link.title().pad_end(12), look.strong),
         run(link_note(file, at, link)),
       ])
@@ -125,7 +128,9 @@ fn pin_summary(app: App) {
       ui.label(" Pinned: {names.join(" ")}", style: look.pinned, width: :fill)
     }
 
-    look.key_row([("t", "tip-off: {app.audit.dealt.tip.title()}"), ("n", "nudge")])
+    if not app.is_searching {
+      look.key_row([("t", "tip-off: {app.audit.dealt.tip.title()}"), ("n", "nudge")])
+    }
   })
 }
 
