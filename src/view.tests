@@ -272,6 +272,11 @@ test "the whole handbook can be read, and leaves the page as it was" {
   expect player.press(escape) == before
 }
 
+test "the keys say what a nudge costs" {
+  var player = Player.new()
+  expect rows_with(player.press("?"), " ").join(" ").contains("a proof and costs a star")
+}
+
 test "a tour runs through six briefings to a report, and then starts again" {
   var player = Player { ..Player.new(), game: App.new(1, 1) }
   for number in 1..=6 {
