@@ -374,3 +374,19 @@ test "the screen offers no key that an open search would take as text" (choices:
     if player.game.is_searching { expect typed_keys_on(screen) == [] }
   }
 }
+
+fn Player.check_nothing_is_cut(edit self, keys: Str) { expect rows_with(@press(keys), "…") == [] }
+
+test "no page of a case has words cut off at 80 by 24" (seed: u32) {
+  set_time_limit(120s)
+  number = 1 + seed % cases.last_case
+  var player = Player { game: App.new(seed, number), session: ui.Session.new((80, 24)) }
+  for keys in ["", "h", "?", escape, "\r", "a", "t", "1", "s", "/", "zz", escape, "x\x1b[H"] {
+    player.check_nothing_is_cut(keys)
+  }
+
+  for _ in 1..player.game.audit.dealt.file.size { player.check_nothing_is_cut(down) }
+  for _ in 0..=number { player.check_nothing_is_cut("n ") }
+  for keys in ["n", "b", "\x1b[F", "a", "\x1b[F", "\r"] { player.check_nothing_is_cut(keys) }
+  expect player.game.results.size == 1
+}
