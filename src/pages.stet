@@ -88,7 +88,7 @@ const key_guide: List<(Text, Text)> = [
   ("b", "Open the pinboard, which adds up the waits for you"),
   ("a", "Accuse, with the pins as your proof. A refusal costs a star"),
   ("t", "Follow the tip-off"),
-  ("n", "Take a nudge, which points out one record of a proof and costs a star"),
+  ("n", "Take a nudge, which shows one record of a proof and costs a star"),
   ("h", "Read the handbook"),
   ("q", "Quit"),
 ]
