@@ -62,6 +62,8 @@ pub fn App.accuse(edit self) {
 pub fn App.follow_tip(edit self) { @browser.follow(@audit.dealt.file, :thing(@audit.dealt.tip)) }
 
 pub fn App.nudge(edit self) {
+  claim @audit.pins == old @audit.pins
+
   if @audit.nudge() is some(at) {
     @browser.go_to(at)
     @notice = "{records.reference(@audit.dealt.file, at)} is part of a proof. It's marked with a !"

@@ -40,7 +40,7 @@ pub type Case {
   // The case can be solved.
   claim @solution.all(at => at < @file.size) and judge.judge(pick(@file, @solution)) == :proof
   // The solution has the length that's promised, and no shorter chain breaks the handbook.
-  claim @solution.size == chain_length(@number) and evidence.breaks_no_sooner(@file, @solution.size)
+  claim @solution.size == @number + 1 and evidence.breaks_no_sooner(@file, @solution.size)
   // No records wait on each other in a circle, which would be a shortcut too.
   claim evidence.ends_within_the_day(@file)
   // Some record has nothing to do with the lie.
