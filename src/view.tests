@@ -115,6 +115,12 @@ test "a number follows a link, and Esc or Backspace goes back" {
   expect player.cursor_row().contains("C1 ")
 }
 
+test "a link with no wait says how many other records it leads to" {
+  var player = Player.new()
+  expect player.press("").contains("3 Near 05:13  3 other records within 10 min")
+  expect player.press("3").contains("╭ Near 05:13 · 4 of 32")
+}
+
 test "the arrows turn through the ledgers, and s sorts by time" {
   var player = Player.new()
   expect player.press(right + right).contains("[Staff]") and player.cursor_row().contains("S1 ")
@@ -263,6 +269,13 @@ test "a proof is refused until its irrelevant pin is gone" {
   expect player.press(" a").contains("Case closed")
 }
 
+test "a refusal counts every irrelevant pin" {
+  var player = Player.new(2)
+  player.pin_solution()
+  for at in [0, 1] { _ = player.pin(at) }
+  expect player.press("a").contains("2 pins are irrelevant")
+}
+
 test "the whole handbook can be read, and leaves the page as it was" {
   var player = Player.new()
   before = player.press("2 ")
@@ -290,6 +303,13 @@ test "a tour runs through six briefings to a report, and then starts again" {
   expect player.press("").contains("29 of 30 stars")
   expect player.press("\r").contains("Case 1 of 6") and player.game.seed == 2
   expect player.game.results.is_empty()
+}
+
+test "a tour that began at a later case is ranked on the cases that were played" {
+  var player = Player.new(cases.last_case)
+  player.pin_solution()
+  screen = player.press("a\r")
+  expect screen.contains("5 of 5 stars") and screen.contains("Grand Inquisitor")
 }
 
 test "t follows the tip-off" {
@@ -338,14 +358,16 @@ test "only the keys for pins change them, at any size of screen" (
 ) {
   set_time_limit(120s)
   var player = Player.new(2, (columns % 100, rows % 40))
+  player.game.audit.toggle_pin(0)
   for choice in choices {
     key = game_keys[choice % game_keys.size]
-    (pins, number) = (copy player.game.audit.pins, player.game.number)
+    before = copy player.game
     _ = player.press(key)
-    expect player.game.audit.pins == pins
-      or key == " "
-      or key == "c"
-      or player.game.number != number
+    is_pin_key =
+      (key == " " and before.page is :desk | :board) or (key == "c" and before.page == :board)
+    expect player.game.audit.pins == before.audit.pins
+      or (is_pin_key and not before.is_searching and before.leaflet is none)
+      or player.game.number != before.number
   }
 }
 
