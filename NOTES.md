@@ -5,8 +5,12 @@
   records that breaks the handbook. So a second receipt that shows the same lie is accepted, though
   the proof would stand without it. The stricter reading would refuse it. A chain may pass through a
   record that has a time, so a later record counts if the first one's waits alone make it too early.
+  In tour 0's first case, C4 and C9 are a proof, and C12, C14 and R4 may be pinned with them, though the
+  board shows no broken sum for those three. Cases 1 to 5 have such records 29% to 58% of the time.
 - **Which entry is falsified?** Always a checklist entry, as the spec's first line has it. The player
-  needn't single it out: a proof always includes it, and the manager then owns up.
+  needn't single it out: a proof always includes it, and the manager then owns up. Often they couldn't.
+  In 44% of first cases and 98% of last ones, the rest would also agree without some other checklist
+  entry. If the records should point to just one entry, dealing has to change.
 
 ## Rules that must always hold
 1. Every case can be solved from the records and the handbook that I can see.
