@@ -1,16 +1,7 @@
 # Notes
 
 ## Open questions about the spec
-- **What is an "irrelevant" record?** Here it's a pinned record that isn't on any chain of pinned
-  records that breaks the handbook. So a second receipt that shows the same lie is accepted, though
-  the proof would stand without it. The stricter reading would refuse it. A chain may pass through a
-  record that has a time, so a later record counts if the first one's waits alone make it too early.
-  In tour 0's first case, C4 and C9 are a proof, and C12, C14 and R4 may be pinned with them, though the
-  board shows no broken sum for those three. Cases 1 to 5 have such records 29% to 58% of the time.
-- **Which entry is falsified?** Always a checklist entry, as the spec's first line has it. The player
-  needn't single it out: a proof always includes it, and the manager then owns up. Often they couldn't.
-  In 44% of first cases and 98% of last ones, the rest would also agree without some other checklist
-  entry. If the records should point to just one entry, dealing has to change.
+None.
 
 ## Rules that must always hold
 1. Every case can be solved from the records and the handbook that I can see.
@@ -20,9 +11,18 @@
 4. Pins that could all be true never close a case, and nor does pinning everything.
 5. Each case needs a longer chain than the one before, and has no shortcut.
 6. Browsing never loses my pins or hides a record for good.
+7. Whatever proof was accepted, two well-chosen looks at the camera always let me work out the false
+   entry without guessing.
+8. The camera never lies, and I never get more than two looks in a case.
+9. An accepted proof always closes the case, whichever suspect I name.
 
 ## Other rules that a player would notice
-- A lie changes one detail of its entry: the time, the signer, or the thing that was used.
+- An "irrelevant" record is a pin that isn't on any chain of pins that breaks the handbook. So a second
+  witness is accepted. A chain may pass through a record that has a time, so a later record counts if
+  the first one's waits alone make it too early, though the board shows no broken sum for it.
+- The false record is always a checklist entry. The records alone needn't single it out.
+- A lie changes one detail of its entry: the time, the signer, or a thing that was used. It never
+  changes the thing that the job made or started.
 - If the false entry has no time, nor has the "In truth" line below it on the closing page.
 - The handbook only sets least waits. Waiting longer, or signing two jobs at once, breaks no rule.
 - A freezer's colder reading waits for its warmer one, so the board shows a sum between the two.
@@ -34,6 +34,19 @@
   as in "Fryer 1", has to be that thing's own.
 - A case starts with five stars and never drops below one. Accusing with fewer than two pins is free.
 - A refusal says how many pins are irrelevant, but not which.
-- The board shows its sums at once, but marks the broken one only after the case is closed.
+- The board shows its sums at once, but marks none. The back office and the closing page mark each
+  broken one, with how many minutes short it is.
+- An accepted proof leads to the back office, where the suspects are the pinned checklist entries. If
+  there's only one, the office is skipped, and it counts as rightly named.
+- The camera shows only the minute when a suspect's job was really done. A second look at the same
+  suspect uses none of the two, and a look at a third is refused.
+- The camera's time stands in for the written one in the office's sums, and nowhere else.
+- Nothing else in the office gives the answer away. The pins keep the board's order whatever the camera
+  shows, and the top suspect is chosen first.
+- A suspect is named once, by Enter and then `y`. Any other key only withdraws the question, even `q`.
+  Ctrl-C, Ctrl-Z and Ctrl-L withdraw it too, and still do their usual jobs.
+- A wrong name costs a star. The report counts the right names, but the rank follows the stars alone.
+- Once a proof is accepted, the pins are fixed and nudges are off, but the records can still be browsed.
+- A case stays open until a suspect is named, so quitting before then offers the same case again.
 - Coming back with `--seed` and `--case` starts that case afresh, without earlier cases' stars.
 - After the report, the next tour is the one with the next number.
