@@ -42,7 +42,7 @@ pub fn pin(audit: Audit, working: Working) {
   file = audit.dealt.file
   for step in working.steps {
     if audit.is_closed and step.shortfall(file[working.at]) is some(minutes) {
-      ui.label(" ✗ {step_text(file, step)}, {minutes} min too late", style: look.alarm)
+      ui.label(" ✗ {step_text(file, step)}, {minutes} min short", style: look.alarm)
     } else {
       ui.label(" │ {step_text(file, step)}", style: look.muted)
     }

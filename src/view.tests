@@ -169,7 +169,7 @@ fn model_sums(file: [records.Record], pins: [Size], is_closed: Bool) -> List<Tex
     if auditor.time_at_best(readings, earlier) is some(time) {
       sum += ": {records.clock(time + wait)} at best"
       if is_closed and readings[later].time is some(written) and written < time + wait {
-        sum = "✗ {sum}, {time + wait - written} min too late"
+        sum = "✗ {sum}, {time + wait - written} min short"
       }
     }
 
@@ -227,7 +227,7 @@ test "the board marks the broken rule only once the case is closed" {
   expect not player.press("b").contains("✗")
   forged = records.reference(player.game.audit.dealt.file, player.game.audit.dealt.forged)
   expect player.press("a").contains("The false entry is {forged}.")
-  expect player.press("\x1b[F").contains("min too late")
+  expect player.press("\x1b[F").contains("min short")
 }
 
 // The words of the row that begins with this label.
