@@ -5,7 +5,7 @@ import ./cases { CaseNumber }
 import ./judge
 import ./records
 
-pub type Page = briefing | desk | board | closed | report
+pub type Page = briefing | desk | board | office | closed | report
 
 // Something that the player reads on top of the page.
 pub type Leaflet = handbook | keys
@@ -23,6 +23,10 @@ pub data App {
   leaflet: Leaflet? = none,
   is_searching: Bool = false,
   board_row: Size = 0,
+  // Which of the office's suspects is chosen, counting from the top.
+  suspect_row: Size = 0,
+  // Whether the office is asking if the player means to name that one.
+  is_confirming: Bool = false,
   // The answer to the player's last key, if it needs one.
   notice: Text = "",
 }
@@ -37,7 +41,7 @@ pub fn App.accuse(edit self) {
   // The page turns for every proof, and for nothing else.
   claim @page
     == if judge.judge(cases.pick(@audit.dealt.file, @audit.pins)) == :proof {
-      Page.closed
+      if @audit.is_closed() { Page.closed } else { Page.office }
     } else {
       old @page
     }
@@ -52,11 +56,16 @@ pub fn App.accuse(edit self) {
   }
 
   match @audit.accuse() {
-    :proof => @page = :closed
+    :proof => @page = if @audit.is_closed() { :closed } else { :office }
     :consistent => @notice = "Refused: the pinned records could all be true."
     :cluttered(count) => @notice =
       "Refused: something's wrong here, but {count.with_noun("pin is", "pins are")} irrelevant."
   }
+}
+
+pub fn App.name(edit self, suspect: Size) {
+  @audit.name(suspect)
+  @page = :closed
 }
 
 pub fn App.follow_tip(edit self) { @browser.follow(@audit.dealt.file, :thing(@audit.dealt.tip)) }
@@ -90,5 +99,5 @@ pub fn App.start_new_tour(edit self) { self = App.new(@seed +% 1, 1) }
 
 // The first case of the tour that's still open, if there is one.
 pub fn App.case_to_resume(self) -> CaseNumber? {
-  if @audit.is_closed { CaseNumber.of(@number + 1) } else { @number }
+  if @audit.is_closed() { CaseNumber.of(@number + 1) } else { @number }
 }

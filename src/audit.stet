@@ -1,4 +1,5 @@
-// The player's work on one case: their pins, and whether they've closed it.
+// The player's work on one case: their pins, whether those are a proof, and the entry that they
+// name.
 import ./cases { Case }
 import ./judge { Verdict }
 
@@ -13,39 +14,54 @@ pub type Audit {
   // The records of the solution that nudges have given away.
   pub readonly hinted: List<Size> = [],
   pub readonly stars: Stars = max_stars,
-  pub readonly is_closed: Bool = false,
+  pub readonly is_proved: Bool = false,
+  // The suspect that was named as the false entry, which closes the case.
+  pub readonly named: Size? = none,
 }
   claim every at in @pins { at < @dealt.file.size }
   claim @pins.all_distinct(at => at)
-  // Only a proof closes a case, and the entry that's then exposed is one that the player pinned.
-  claim if @is_closed {
+  // Only a proof is accepted, and the entry that's then exposed is one that the player pinned.
+  claim if @is_proved {
     judge.judge(cases.pick(@dealt.file, @pins)) == :proof and @pins.has(@dealt.forged)
   }
   // It takes a whole chain, and pinning everything won't do.
-  claim if @is_closed {
+  claim if @is_proved {
     @pins.size >= cases.chain_length(@dealt.number)
       and any at in 0..@dealt.file.size { not @pins.has(at) }
   }
+  // Only a proof leads to a closed case.
+  claim if @named is some(at) { @is_proved and @pins.has(at) }
 
 pub fn Audit.new(take dealt: Case) -> Audit { Audit { dealt } }
 
-// The pins of a closed case are its proof, so they stay as they are.
+pub fn Audit.is_closed(self) -> Bool { @named is not none }
+
+pub fn Audit.is_named_rightly(self) -> Bool { @named == @dealt.forged }
+
+// Whether this is a checklist entry in an accepted proof.
+pub fn Audit.is_suspect(self, at: Size) -> Bool {
+  @is_proved and @pins.has(at) and @dealt.file[at].ledger() == :checklist
+}
+
+pub fn Audit.suspects(self) -> List<Size> { @pins.filter(at => @is_suspect(at)) }
+
+// Pins that were accepted as a proof stay as they are.
 pub fn Audit.toggle_pin(edit self, at: Size) {
   require at < @dealt.file.size
   claim every other: Size {
-    @pins.has(other) == ((old @pins).has(other) != (other == at and not @is_closed))
+    @pins.has(other) == ((old @pins).has(other) != (other == at and not @is_proved))
   }
 
-  if @is_closed { return }
+  if @is_proved { return }
   if @pins.has(at) { @pins.retain(pin => pin != at) } else { @pins.push(at) }
 }
 
 pub fn Audit.unpin_all(edit self) {
-  if not @is_closed { @pins.clear() }
+  if not @is_proved { @pins.clear() }
 }
 
 pub fn Audit.accuse(edit self) -> Verdict {
-  claim result == judge.judge(cases.pick(@dealt.file, @pins)) and @is_closed == (result == :proof)
+  claim result == judge.judge(cases.pick(@dealt.file, @pins)) and @is_proved == (result == :proof)
   claim @pins == old @pins and @dealt == old @dealt
 
   verdict = judge.judge(cases.pick(@dealt.file, @pins))
@@ -60,8 +76,18 @@ pub fn Audit.accuse(edit self) -> Verdict {
     }
   }
 
-  if verdict == :proof { @is_closed = true } else { @lose_star() }
+  if verdict == :proof { @is_proved = true } else { @lose_star() }
+  if @suspects() is [only] { @name(only) }
   verdict
+}
+
+// Closes the case, whether or not the name is right. Only the first name counts.
+pub fn Audit.name(edit self, suspect: Size) {
+  require @is_suspect(suspect)
+
+  if @is_closed() { return }
+  @named = suspect
+  if suspect != @dealt.forged { @lose_star() }
 }
 
 // Gives away one more record of the solution, from the end back, and one that isn't pinned if it

@@ -1,7 +1,7 @@
 // The pinboard, on which the pinned records are laid out with the sums between them.
 import extra/term_ui as ui
+import extra/tui { Run }
 import ./app { App }
-import ./audit { Audit }
 import ./handbook
 import ./look { run }
 import ./records { Minute, Record }
@@ -15,7 +15,8 @@ pub fn show(edit app: App) {
     }
 
     app.board_row = ui.list("pins", laid_out.size, app.board_row, takes_focus: false, item => {
-      pin(app.audit, laid_out[item])
+      // Spotting the sum that's broken is the player's job.
+      pin(app.audit.dealt.file, laid_out[item], marks_broken: false)
     })
   })
 
@@ -36,19 +37,22 @@ pub fn show(edit app: App) {
   if look.is_back_pressed() or ui.is_pressed(:char('b')) { app.page = :desk }
 }
 
-// A pinned record, below the waits that lead to it. Spotting the one that's broken is the player's
-// job, so that's only marked once the case is closed.
-pub fn pin(audit: Audit, working: Working) {
-  file = audit.dealt.file
-  for step in working.steps {
-    if audit.is_closed and step.shortfall(file[working.at]) is some(minutes) {
-      ui.label(" ✗ {step_text(file, step)}, {minutes} min short", style: look.alarm)
-    } else {
-      ui.label(" │ {step_text(file, step)}", style: look.muted)
-    }
-  }
+// A pinned record, below the waits that lead to it.
+pub fn pin(file: [Record], working: Working, marks_broken: Bool) {
+  for row in sum_rows(file, working, marks_broken) { look.line(row) }
+  look.line(pin_row(file, working.at))
+}
 
-  look.line([run(" ● ", look.pinned)] + look.record_runs(file, working.at))
+pub fn sum_rows(file: [Record], working: Working, marks_broken: Bool) -> List<List<Run>> {
+  working.steps.map(step => if marks_broken and step.shortfall(file[working.at]) is some(minutes) {
+    [run(" ✗ {step_text(file, step)}, {minutes} min short", look.alarm)]
+  } else {
+    [run(" │ {step_text(file, step)}", look.muted)]
+  })
+}
+
+pub fn pin_row(file: [Record], at: Size) -> List<Run> {
+  [run(" ● ", look.pinned)] + look.record_runs(file, at)
 }
 
 fn step_text(file: [Record], step: Step) -> Text {

@@ -51,6 +51,17 @@ test "after a case is closed, the one to come back to is the next" {
   expect main() == 0 and Stdout.out.contains("checklist --seed 5 --case 2")
 }
 
+// Nudges give this case's proof, which has four suspects.
+test "until an entry is named, the case to come back to is the same one" {
+  run_as_written()
+  Env.arguments = ["--seed", "11", "--case", "6"]
+  Stdin.after(1s, "\r" + "n ".repeat(7) + "a")
+  Stdin.after(2s, each("q", "\r\x03"))
+  _ = main()
+  expect Stdout.out.contains("The back office")
+    and Stdout.out.contains("checklist --seed 11 --case 6")
+}
+
 test "a case or a seed that's out of range is refused" {
   run_as_written()
   Env.arguments = each(["--case", "0"], ["--case", "7"], ["--seed", "-1"], ["--seed", "4294967296"])

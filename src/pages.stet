@@ -1,7 +1,7 @@
 // The screens that are only read.
 import extra/term_ui as ui
 import ./app { App }
-import ./audit
+import ./audit { Audit }
 import ./board
 import ./cases
 import ./handbook { Rule }
@@ -105,7 +105,13 @@ pub fn closed(edit app: App) {
   dealt = app.audit.dealt
   (entry, truth) = (dealt.file[dealt.forged], dealt.truth)
   sheet("Case closed", () => {
-    ui.label("The false entry is {records.reference(dealt.file, dealt.forged)}.", style: look.alarm)
+    look.line([
+      run("The false entry is {records.reference(dealt.file, dealt.forged)}. ", look.alarm),
+      run(
+        naming_text(app.audit),
+        if app.audit.is_named_rightly() { look.praise } else { look.pinned },
+      ),
+    ])
     look.line([run("It says   ", look.muted), run("{entry.time_text()} {entry.text()}")])
     look.line([
       run("In truth  ", look.muted),
@@ -113,12 +119,27 @@ pub fn closed(edit app: App) {
     ])
     quote(story.branch(app.seed, app.number).manager, story.confession(dealt.lie))
     blank()
-    for working in workings.work_out(dealt.file, app.audit.pins) { board.pin(app.audit, working) }
+    for working in workings.work_out(dealt.file, app.audit.pins) {
+      board.pin(dealt.file, working, marks_broken: true)
+    }
   })
 
   next = if app.number < cases.last_case { "next branch" } else { "your report" }
   look.key_row([("Enter", next), ("↑↓", "scroll"), ("h", "handbook"), ("q", "quit")])
   if ui.is_pressed(:enter) { app.move_on() }
+}
+
+fn naming_text(closed_case: Audit) -> Text {
+  named = closed_case.named else panic("a closed case has a name")
+  if not closed_case.is_named_rightly() {
+    return "You named {records.reference(closed_case.dealt.file, named)}, which was wrong."
+  }
+
+  if closed_case.suspects().size == 1 {
+    "You were right: it was your only suspect."
+  } else {
+    "You were right."
+  }
 }
 
 pub fn report(edit app: App) {

@@ -5,6 +5,7 @@ import ./board
 import ./cases
 import ./desk
 import ./look
+import ./office
 import ./pages
 import ./story
 
@@ -26,6 +27,7 @@ fn show_page(edit app: App) {
     :briefing => pages.briefing(edit app)
     :desk => desk.show(edit app)
     :board => board.show(edit app)
+    :office => office.show(edit app)
     :closed => pages.closed(edit app)
     :report => pages.report(edit app)
   }

@@ -6,38 +6,57 @@ import ./chains
 import ./handbook
 import ./records
 
-const down = "\x1b[B"
+pub const up = "\x1b[A"
+pub const down = "\x1b[B"
 const right = "\x1b[C"
 const left = "\x1b[D"
-const escape = "\x1b"
+pub const escape = "\x1b"
 
-type Player { game: App, session: ui.Session }
+pub data Player { game: App, session: ui.Session }
 
 // Starts past the briefing.
 fn Player.new(number: Int = 1, size: (Int, Int) = (80, 24)) -> Player {
   Player.on_tour(1, number, size)
 }
 
-fn Player.on_tour(seed: u32, number: Int, size: (Int, Int) = (80, 24)) -> Player {
+pub fn Player.on_tour(seed: u32, number: Int, size: (Int, Int) = (80, 24)) -> Player {
   Player { game: App { ..App.new(seed, number), page: :desk }, session: ui.Session.new(size) }
 }
 
-fn Player.frame(edit self) -> Frame {
+pub fn Player.frame(edit self) -> Frame {
   @session.render((edit provider) => with ui.View = edit provider { show(edit @game) })
 }
 
 // Returns the text on the screen after these keys are typed.
-fn Player.press(edit self, keys: Str) -> Text {
+pub fn Player.press(edit self, keys: Str) -> Text {
   @session.send_keys(keys, uses_alt: false)
   @frame().text()
 }
 
-fn Player.cursor_row(edit self) -> Text { ui.highlighted_text(@frame()) }
+pub fn Player.cursor_row(edit self) -> Text { ui.highlighted_text(@frame()) }
 
-fn Player.pin(edit self, at: Size) -> Text { @press("x\x1b[H" + down.repeat(at) + " ") }
+pub fn Player.pin(edit self, at: Size) -> Text { @press("x\x1b[H" + down.repeat(at) + " ") }
 
 fn Player.pin_solution(edit self) {
   for at in copy @game.audit.dealt.solution { _ = @pin(at) }
+}
+
+// Accuses with a proof, and names the false entry if that leads to the office.
+fn Player.close_case(edit self) -> Text {
+  screen = @press("a")
+  if @game.page != :office { return screen }
+  @choose(records.reference(@game.audit.dealt.file, @game.audit.dealt.forged))
+  @press("\ry")
+}
+
+pub fn Player.choose(edit self, suspect: Str) {
+  _ = @press(up.repeat(@game.audit.pins.size))
+  for _ in 0..@game.audit.pins.size {
+    if @cursor_row().contains("● {suspect} ") { return }
+    _ = @press(down)
+  }
+
+  panic("{suspect} can't be chosen")
 }
 
 test "the links say what the handbook asks of the selected record" {
@@ -76,7 +95,7 @@ fn model_notes(file: [records.Record], readings: [auditor.Reading], at: Size) ->
 }
 
 // The rows that have this phrase, without their frames and padding.
-fn rows_with(screen: Str, phrase: Str) -> List<Text> {
+pub fn rows_with(screen: Str, phrase: Str) -> List<Text> {
   rows = screen.lines().filter(row => row.contains(phrase))
   rows.map(row => row.replace("│", " ").words().list().join(" "))
 }
@@ -208,7 +227,7 @@ test "the closing page marks just the sums that break, whichever witnesses are p
   broken = chains.all_chains(file).filter(chain => chain.is_broken())
   pins = Set.of(broken.flat_map(chain => chain.links)).keys()
   for at in pins { player.game.audit.toggle_pin(at) }
-  sums = sums_on(player.press("a"))
+  sums = sums_on(player.close_case())
   expect sums.sorted() == model_sums(file, pins, true).sorted()
   expect sums.any(sum => sum.starts_with("✗"))
 }
@@ -221,12 +240,12 @@ test "a refusal says why, until the next key" {
   expect not player.press(down).contains("Refused")
 }
 
-test "the board marks the broken rule only once the case is closed" {
+test "the board doesn't mark the broken rule, and the closing page does" {
   var player = Player.new(each(1..=cases.last_case))
   player.pin_solution()
   expect not player.press("b").contains("✗")
   forged = records.reference(player.game.audit.dealt.file, player.game.audit.dealt.forged)
-  expect player.press("a").contains("The false entry is {forged}.")
+  expect player.close_case().contains("The false entry is {forged}. You were right")
   expect player.press("\x1b[F").contains("min short")
 }
 
@@ -239,7 +258,7 @@ fn words_after(screen: Str, label: Str) -> List<Text> {
 fn check_confession(seed: u32, number: cases.CaseNumber) {
   var player = Player.on_tour(seed, number)
   for at in copy player.game.audit.dealt.solution { player.game.audit.toggle_pin(at) }
-  screen = player.press("a")
+  screen = player.close_case()
   (said, truth) = (words_after(screen, "It says"), words_after(screen, "In truth"))
   expect said.size == truth.size
   expect List.filled_by(said.size, at => said[at] != truth[at]).count(differs => differs) == 1
@@ -266,7 +285,8 @@ test "a proof is refused until its irrelevant pin is gone" {
   player.pin_solution()
   _ = player.pin(0)
   expect player.press("a").contains("1 pin is irrelevant")
-  expect player.press(" a").contains("Case closed")
+  _ = player.press(" ")
+  expect player.close_case().contains("Case closed")
 }
 
 test "a refusal counts every irrelevant pin" {
@@ -296,7 +316,7 @@ test "a tour runs through six briefings to a report, and then starts again" {
     expect player.press("").contains("takes {number + 1} records")
     _ = player.press(if number == 2 { "\r " + down + " abcb" } else { "\r" })
     player.pin_solution()
-    expect player.press("a").contains("Case closed")
+    expect player.close_case().contains("Case closed")
     _ = player.press("\r")
   }
 
@@ -308,7 +328,8 @@ test "a tour runs through six briefings to a report, and then starts again" {
 test "a tour that began at a later case is ranked on the cases that were played" {
   var player = Player.new(cases.last_case)
   player.pin_solution()
-  screen = player.press("a\r")
+  _ = player.close_case()
+  screen = player.press("\r")
   expect screen.contains("5 of 5 stars") and screen.contains("Grand Inquisitor")
 }
 
@@ -322,7 +343,7 @@ test "a player who's stuck can finish any case by nudges" {
   var player = Player.new(number)
   expect player.press("/zz\r" + "n ".repeat(number + 1)).contains("●!")
   expect player.press("n").contains("a whole proof")
-  expect player.press("a").contains("Case closed")
+  expect player.close_case().contains("Case closed")
 }
 
 const game_keys: List<Text> = [
@@ -409,6 +430,11 @@ test "no page of a case has words cut off at 80 by 24" (seed: u32) {
 
   for _ in 1..player.game.audit.dealt.file.size { player.check_nothing_is_cut(down) }
   for _ in 0..=number { player.check_nothing_is_cut("n ") }
-  for keys in ["n", "b", "\x1b[F", "a", "\x1b[F", "\r"] { player.check_nothing_is_cut(keys) }
+  for keys in ["n", "b", "\x1b[F", "a"] { player.check_nothing_is_cut(keys) }
+  if player.game.page == :office {
+    for keys in [down, "\r", "y"] { player.check_nothing_is_cut(keys) }
+  }
+
+  for keys in ["\x1b[F", "\r"] { player.check_nothing_is_cut(keys) }
   expect player.game.results.size == 1
 }

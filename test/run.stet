@@ -6,11 +6,12 @@ import settings
 import tasks
 import extra/tui
 
-// Plays the program's output on `screen`, which is a terminal emulator, until that shows `text`.
-fn wait_for(terminal: net.Conn, edit screen: tui.Pane, text: Str) {
-  while not screen.frame(0).text().contains(text) {
+// Plays the program's output on `screen`, which is a terminal emulator, until that shows any of
+// `texts`.
+fn wait_for(terminal: net.Conn, edit screen: tui.Pane, texts: [Str]) {
+  while not texts.any(text => screen.frame(0).text().contains(text)) {
     output = tasks.limit_waits(10s, () => terminal.next()) catch _ { none }
-    _ = screen.push(output else panic("it didn't show {text}, but {screen.frame(0).text()}"))
+    _ = screen.push(output else panic("it didn't show {texts}, but {screen.frame(0).text()}"))
   }
 }
 
@@ -28,15 +29,19 @@ fn main() {
   terminal = Exec.stream(child, :input) else panic("it has no terminal")
   var screen = tui.Pane.new(80, 24, 0)
   for number in 1..=6 {
-    wait_for(terminal, edit screen, "takes {number + 1} records")
+    wait_for(terminal, edit screen, ["takes {number + 1} records"])
     terminal.add("\r".bytes)
-    wait_for(terminal, edit screen, "passed as cold")
+    wait_for(terminal, edit screen, ["passed as cold"])
     terminal.add("{"n ".repeat(number + 1)}a".bytes)
-    wait_for(terminal, edit screen, "The false entry is C")
+
+    // A proof that has just one suspect skips the office.
+    wait_for(terminal, edit screen, ["The back office", "Case closed"])
+    if screen.frame(0).text().contains("The back office") { terminal.add("\ry".bytes) }
+    wait_for(terminal, edit screen, ["The false entry is C"])
     terminal.add("\r".bytes)
   }
 
-  wait_for(terminal, edit screen, "Auditor on Probation")
+  wait_for(terminal, edit screen, ["Auditor on Probation"])
   terminal.add("q".bytes)
 
   // Read to the end, since it can't end while the terminal's buffer is full.
