@@ -91,16 +91,18 @@ pub fn Audit.name(edit self, suspect: Size) {
 }
 
 // Gives away one more record of the solution, from the end back, and one that isn't pinned if it
-// can. Returns none, at no cost, if they've all been given.
+// can. Returns none, at no cost, if they've all been given or the proof is accepted.
 pub fn Audit.nudge(edit self) -> Size? {
   claim if result is some(given) {
     @dealt.solution.has(given) and not (old @hinted).has(given) and @hinted == old @hinted + [given]
   } else {
-    every at in @dealt.solution { @hinted.has(at) }
+    @is_proved or every at in @dealt.solution { @hinted.has(at) }
   }
 
   claim @pins == old @pins
+  claim if @is_proved { result is none and self == old self }
 
+  if @is_proved { return none }
   left = @dealt.solution.filter(at => not @hinted.has(at))
   at: Size = try (left.last_where(each => not @pins.has(each)) else left.last())
   @hinted.push(at)

@@ -65,3 +65,8 @@ test "a nudge with nothing left to give is free" {
   for _ in 0..4 { _ = audit.nudge() }
   expect audit.stars == 3
 }
+
+test "nudges are off once the proof is accepted" {
+  var audit = proved(11, 6)
+  expect audit.nudge() is none and audit.stars == 5
+}

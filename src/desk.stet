@@ -19,16 +19,7 @@ pub fn show(edit app: App) {
   if app.notice.is_empty() { pin_summary(app) } else { look.notice(app.notice) }
   if app.is_searching { return search_box(edit app) }
 
-  look.key_row([
-    ("Space", "pin"),
-    ("1-5", "follow"),
-    ("Esc", "back"),
-    ("b", "board"),
-    ("a", "accuse"),
-    ("h", "handbook"),
-    ("?", "keys"),
-  ])
-  audit_keys(edit app)
+  if app.audit.is_proved { office_keys(edit app) } else { audit_keys(edit app) }
   browsing_keys(edit app)
 }
 
@@ -128,21 +119,45 @@ fn pin_summary(app: App) {
       ui.label(" Pinned: {names.join(" ")}", style: look.pinned, width: :fill)
     }
 
-    if not app.is_searching {
-      look.key_row([("t", "tip-off: {app.audit.dealt.tip.title()}"), ("n", "nudge")])
+    if app.is_searching { return }
+    tip = "tip-off: {app.audit.dealt.tip.title()}"
+    if app.audit.is_proved {
+      look.key_row([("t", tip)])
+    } else {
+      look.key_row([("t", tip), ("n", "nudge")])
     }
   })
 }
 
 fn audit_keys(edit app: App) {
+  look.key_row([
+    ("Space", "pin"),
+    ("1-5", "follow"),
+    ("Esc", "back"),
+    ("b", "board"),
+    ("a", "accuse"),
+    ("h", "handbook"),
+    ("?", "keys"),
+  ])
   if app.browser.selected(app.audit.dealt.file) is some(at) and ui.is_pressed(:char(' ')) {
     app.audit.toggle_pin(at)
   }
 
   if ui.is_pressed(:char('b')) { app.page = :board }
-  if ui.is_pressed(:char('t')) { app.follow_tip() }
   if ui.is_pressed(:char('n')) { app.nudge() }
   if ui.is_pressed(:char('a')) { app.accuse() }
+}
+
+// Once the proof is accepted, all that's left to do is in the office.
+fn office_keys(edit app: App) {
+  look.key_row([
+    ("1-5", "follow"),
+    ("Esc", "back"),
+    ("a or b", "back office"),
+    ("h", "handbook"),
+    ("?", "keys"),
+  ])
+  if ui.is_pressed(:char('a')) or ui.is_pressed(:char('b')) { app.page = :office }
 }
 
 fn search_box(edit app: App) {
@@ -168,6 +183,7 @@ fn browsing_keys(edit app: App) {
   filter = copy app.browser.place.filter
   if ui.is_pressed(:right) or ui.is_pressed(:tab) { turn_tab(edit app, 1) }
   if ui.is_pressed(:left) or ui.is_pressed(:tab, mods: :shift) { turn_tab(edit app, -1) }
+  if ui.is_pressed(:char('t')) { app.follow_tip() }
   if ui.is_pressed(:char('x')) { app.browser.show_all(file) }
   if look.is_back_pressed() { app.browser.back() }
   if ui.is_pressed(:char('/')) {

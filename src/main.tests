@@ -56,7 +56,7 @@ test "until an entry is named, the case to come back to is the same one" {
   run_as_written()
   Env.arguments = ["--seed", "11", "--case", "6"]
   Stdin.after(1s, "\r" + "n ".repeat(7) + "a")
-  Stdin.after(2s, each("q", "\r\x03"))
+  Stdin.after(2s, each("q", "\x1bq", "\r\x03"))
   _ = main()
   expect Stdout.out.contains("The back office")
     and Stdout.out.contains("checklist --seed 11 --case 6")

@@ -34,10 +34,17 @@ pub fn show(edit app: App) {
   if app.is_confirming { return question(edit app, chosen, name) }
 
   ui.label(" Your proof is accepted. Which checklist entry is the false one?", style: look.praise)
-  look.key_row([("↑↓", "choose"), ("Enter", "name {name}"), ("h", "handbook"), ("?", "keys")])
+  look.key_row([
+    ("↑↓", "choose"),
+    ("Enter", "name {name}"),
+    ("Esc", "records"),
+    ("h", "handbook"),
+    ("?", "keys"),
+  ])
   if ui.is_pressed(:up) and app.suspect_row > 0 { app.suspect_row -= 1 }
   if ui.is_pressed(:down) and app.suspect_row + 1 < suspects.size { app.suspect_row += 1 }
   if ui.is_pressed(:enter) { app.is_confirming = true }
+  if look.is_back_pressed() { app.page = :desk }
 }
 
 fn highlighted(row: [Run]) -> List<Run> {

@@ -97,3 +97,20 @@ test "a wrong name doesn't take the last star, and the tour goes on" {
   expect screen.contains("The false entry is C11. You named C6") and screen.contains("★☆☆☆☆")
   expect player.press("\r").contains("Case 2 of 6")
 }
+
+test "Esc leaves for the records, and a or b comes back to the office as it was" {
+  var player = in_office(11, 6, long_proof)
+  before = player.press(down)
+  expect player.press(escape).contains("╭ Records")
+  expect player.press("t").contains("╭ Bin 41") and player.press("/ab\r").contains("with “ab”")
+  expect player.press(each("a", "b")) == before and player.chosen() == "C20"
+}
+
+test "the records then neither offer nor take the keys for pins and nudges" {
+  var player = in_office(11, 6, long_proof)
+  screen = player.press(escape + each("", down))
+  expect screen.contains("a or b back office") and screen.contains("t tip-off")
+  expect not ["Space", "nudge", "board", "accuse"].any(word => screen.contains(word))
+  before = copy player.game
+  expect player.press(each(" ", "n", "c", "\r")) == screen and player.game == before
+}

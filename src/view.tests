@@ -432,7 +432,7 @@ test "no page of a case has words cut off at 80 by 24" (seed: u32) {
   for _ in 0..=number { player.check_nothing_is_cut("n ") }
   for keys in ["n", "b", "\x1b[F", "a"] { player.check_nothing_is_cut(keys) }
   if player.game.page == :office {
-    for keys in [down, "\r", "y"] { player.check_nothing_is_cut(keys) }
+    for keys in [escape, "b", down, "\r", "y"] { player.check_nothing_is_cut(keys) }
   }
 
   for keys in ["\x1b[F", "\r"] { player.check_nothing_is_cut(keys) }
