@@ -63,6 +63,12 @@ pub fn App.accuse(edit self) {
   }
 }
 
+pub fn App.look_up(edit self, suspect: Size) {
+  if not @audit.look_up(suspect) {
+    @notice = "Refused: you've had both of your looks at the camera."
+  }
+}
+
 pub fn App.name(edit self, suspect: Size) {
   @audit.name(suspect)
   @page = :closed

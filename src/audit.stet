@@ -2,8 +2,10 @@
 // name.
 import ./cases { Case }
 import ./judge { Verdict }
+import ./records { Minute, Record }
 
 pub const max_stars = 5
+pub const max_looks = 2
 
 pub type Stars = Int where 1 <= it <= max_stars
 
@@ -15,6 +17,8 @@ pub type Audit {
   pub readonly hinted: List<Size> = [],
   pub readonly stars: Stars = max_stars,
   pub readonly is_proved: Bool = false,
+  // The suspects that have been looked up on the camera.
+  pub readonly looked_up: List<Size> = [],
   // The suspect that was named as the false entry, which closes the case.
   pub readonly named: Size? = none,
 }
@@ -79,6 +83,30 @@ pub fn Audit.accuse(edit self) -> Verdict {
   if verdict == :proof { @is_proved = true } else { @lose_star() }
   if @suspects() is [only] { @name(only) }
   verdict
+}
+
+pub fn Audit.looks_left(self) -> Int { max_looks - @looked_up.size }
+
+// Looks a suspect up on the camera. Returns false if that would take a look, and none is left.
+pub fn Audit.look_up(edit self, suspect: Size) -> Bool {
+  require @is_suspect(suspect)
+
+  if @looked_up.has(suspect) { return true }
+  if @looks_left() == 0 { return false }
+  @looked_up.push(suspect)
+  true
+}
+
+// When the job was really done, if the player has looked it up.
+pub fn Audit.camera_time(self, at: Size) -> Minute? {
+  if @looked_up.has(at) { @dealt.true_times[at] } else { none }
+}
+
+// The file, with the camera's times standing in for the written ones.
+pub fn Audit.file_on_camera(self) -> List<Record> {
+  var file = copy @dealt.file
+  for at in @looked_up { file[at].time = @camera_time(at) }
+  file
 }
 
 // Closes the case, whether or not the name is right. Only the first name counts.

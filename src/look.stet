@@ -12,6 +12,7 @@ pub const speech = Style { italic: true }
 pub const praise = Style { color: :green }
 pub const alarm = Style { color: :red, bold: true }
 pub const pinned = Style { color: :yellow, bold: true }
+pub const camera = Style { color: :magenta, bold: true }
 pub const banner = Style { color: :white, background: :red, bold: true }
 
 table ledger_color(ledger: Ledger) -> Color {

@@ -3,48 +3,75 @@
 import extra/term_ui as ui
 import extra/tui { Event, Run, Style }
 import ./app { App }
+import ./audit { Audit }
 import ./board
 import ./look { run }
-import ./records
-import ./workings
+import ./records { Minute, Record }
+import ./workings { Working }
 
 const advice =
   "Just one detail is false: the time, the signer or a thing used, and never the thing "
-    + "that the job made or started. A wrong name costs a star, unless it's your last."
+    + "that the job made or started. The camera shows when a job was really done, and the sums then "
+    + "use that time. A wrong name costs a star."
 
 pub fn show(edit app: App) {
-  file = app.audit.dealt.file
-  laid_out = workings.work_out(file, app.audit.pins)
+  laid_out = lay_out(app.audit)
   suspects = laid_out.map(working => working.at).filter(at => app.audit.is_suspect(at))
   chosen = suspects[app.suspect_row]
-  name = records.reference(file, chosen)
-
-  var rows = List<List<Run>>()
-  for working in laid_out {
-    rows.append(board.sum_rows(file, working, marks_broken: true))
-    row = board.pin_row(file, working.at)
-    rows.push(if working.at == chosen { highlighted(row) } else { row })
-  }
+  name = records.reference(app.audit.dealt.file, chosen)
 
   ui.column(padding: (1, 0), () => ui.text(advice))
-  ui.panel("The back office", height: :fill, () => {
-    ui.scroll_list("pins", rows.size, takes_focus: false, item => look.line(rows[item]))
+  looks = app.audit.looks_left().with_noun("look", "looks")
+  ui.panel("The back office · {looks} left", height: :fill, () => {
+    pins(app.audit, laid_out, chosen)
   })
 
   if app.is_confirming { return question(edit app, chosen, name) }
 
-  ui.label(" Your proof is accepted. Which checklist entry is the false one?", style: look.praise)
-  look.key_row([
-    ("↑↓", "choose"),
-    ("Enter", "name {name}"),
-    ("Esc", "records"),
-    ("h", "handbook"),
-    ("?", "keys"),
-  ])
+  if app.notice.is_empty() {
+    ui.label(" Your proof is accepted. Which checklist entry is the false one?", style: look.praise)
+  } else {
+    look.notice(app.notice)
+  }
+
+  var keys: List<(Str, Str)> = [("↑↓", "choose")]
+  if app.audit.looks_left() > 0 { keys.push(("v", "camera")) }
+  look.key_row(
+    keys + [("Enter", "name {name}"), ("Esc", "records"), ("h", "handbook"), ("?", "keys")]
+  )
   if ui.is_pressed(:up) and app.suspect_row > 0 { app.suspect_row -= 1 }
   if ui.is_pressed(:down) and app.suspect_row + 1 < suspects.size { app.suspect_row += 1 }
+  if ui.is_pressed(:char('v')) { app.look_up(chosen) }
   if ui.is_pressed(:enter) { app.is_confirming = true }
   if look.is_back_pressed() { app.page = :desk }
+}
+
+// The sums take the camera's times. The order stays the board's, so that a look moves no pin.
+fn lay_out(audit: Audit) -> List<Working> {
+  workings.add_up(audit.file_on_camera(), workings.in_order(audit.dealt.file, audit.pins))
+}
+
+fn pins(audit: Audit, laid_out: [Working], chosen: Size) {
+  on_camera = audit.file_on_camera()
+  var rows = List<List<Run>>()
+  for working in laid_out {
+    rows.append(board.sum_rows(on_camera, working, marks_broken: true))
+    row = board.pin_row(audit.dealt.file, working.at)
+    rows.push(if working.at == chosen { highlighted(row) } else { row })
+    if audit.camera_time(working.at) is some(time) {
+      rows.push(both_times(audit.dealt.file[working.at], time))
+    }
+  }
+
+  ui.scroll_list("pins", rows.size, takes_focus: false, item => look.line(rows[item]))
+}
+
+// This has a row of its own, since a long entry leaves no room to say which time is which.
+fn both_times(entry: Record, on_camera: Minute) -> List<Run> {
+  [
+    run("     └ {entry.time_text()} as written, "),
+    run("{records.clock(on_camera)} on camera", look.camera),
+  ]
 }
 
 fn highlighted(row: [Run]) -> List<Run> {

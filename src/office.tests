@@ -1,5 +1,5 @@
 import ./cases
-import ./view { Player, down, escape, rows_with, up }
+import ./view { Player, down, escape, rows_with, sums_on, up }
 
 // A proof of tour 11's last case, whose false entry is C20.
 const long_proof = "S4 S7 D6 C8 C20 C27 C29"
@@ -113,4 +113,111 @@ test "the records then neither offer nor take the keys for pins and nudges" {
   expect not ["Space", "nudge", "board", "accuse"].any(word => screen.contains(word))
   before = copy player.game
   expect player.press(each(" ", "n", "c", "\r")) == screen and player.game == before
+}
+
+fn Player.look_at(edit self, suspect: Str) -> Text {
+  @choose(suspect)
+  @press("v")
+}
+
+// What the sums above this pin come to, with "✗" if they're marked as broken.
+fn sums_above(screen: Str, pin: Str) -> List<Text> {
+  sums_on(screen).filter(sum => sum.ends_with(" for {pin}")).map(sum => {
+    (_, some(total)) = sum.trim_suffix(" for {pin}").cut_text("): ") else panic("it has no time")
+    if sum.starts_with("✗") { "✗ {total}" } else { "{total}" }
+  })
+}
+
+// The row below this pin, if that has the camera's time.
+fn times_of(screen: Str, pin: Str) -> Text? {
+  rows = rows_with(screen, " ")
+  at = rows.find_where(row => row.starts_with("● {pin} ")) else panic("{pin} isn't in {screen}")
+  rows[at + 1].strip_prefix("└ ").map(times => "{times}")
+}
+
+test "two looks move the broken mark to the false entry" {
+  var player = in_office(11, 6, long_proof)
+  var screen = player.press("")
+  expect sums_above(screen, "C29") == ["✗ 06:08 at best, 6 min short"]
+  expect screen.contains("2 looks left") and not screen.contains("on camera")
+
+  screen = player.look_at("C20")
+  expect times_of(screen, "C20") == "--:-- as written, 05:44 on camera"
+  expect sums_above(screen, "C20") == ["✗ 05:54 at best, 10 min short"]
+  expect sums_above(screen, "C29") == ["05:58 at best"]
+
+  screen = player.look_at("C8")
+  expect times_of(screen, "C8") == "--:-- as written, 05:48 on camera"
+  expect sums_above(screen, "C8") == ["05:38 at best", "05:44 at best"]
+  expect sums_above(screen, "C20") == ["✗ 05:58 at best, 14 min short"]
+
+  player.choose("C20")
+  screen = player.press("\ry")
+  expect screen.contains("You were right.") and screen.contains("★★★★★")
+  expect sums_above(screen, "C29") == ["✗ 06:08 at best, 6 min short"]
+  expect not screen.contains("camera")
+}
+
+test "a second look at one entry uses none, and a third entry is refused" {
+  var player = in_office(11, 6, long_proof)
+  var screen = player.look_at("C27")
+  expect times_of(screen, "C27") == "--:-- as written, 05:52 on camera"
+  expect player.press("v") == screen
+    and screen.contains("1 look left")
+    and screen.contains("v camera")
+
+  screen = player.look_at("C29")
+  expect times_of(screen, "C29") == "06:02 as written, 06:02 on camera"
+  expect screen.contains("0 looks left") and not screen.contains("v camera")
+  expect player.press("v") == screen
+
+  before = copy player.game.audit
+  screen = player.look_at("C8")
+  expect screen.contains("Refused")
+    and times_of(screen, "C8") is none
+    and player.game.audit == before
+
+  player.choose("C27")
+  screen = player.press("\r" + escape)
+  expect screen.contains("╭ The back office") and player.game.audit == before
+  screen = player.press("\ry")
+  expect screen.contains("The false entry is C20. You named C27") and screen.contains("★★★★☆")
+}
+
+test "a look at an entry that was written too early mends its sum" {
+  var player = in_office(11, 3, "S2 D4 C6 C11")
+  screen = player.look_at("C11")
+  expect times_of(screen, "C11") == "05:34 as written, 05:48 on camera"
+  expect sums_above(screen, "C11").has("05:39 at best") and not screen.contains("✗")
+  expect player.press("\ry").contains("The false entry is C11. You were right.")
+}
+
+test "a look at an entry that was written too late mends the sums that start there" {
+  var player = in_office(0, 1, "C4 C9 C12 C14 R4")
+  expect player.press("").contains("✗")
+  screen = player.look_at("C4")
+  expect times_of(screen, "C4") == "06:44 as written, 06:15 on camera" and not screen.contains("✗")
+}
+
+test "there's no camera before a proof, and its times stay out of the records" {
+  var player = Player.on_tour(11, 6)
+  for keys in [" ", "b", "cb"] {
+    screen = player.press(keys)
+    before = copy player.game
+    expect player.press("v") == screen and player.game == before
+  }
+
+  _ = player.accuse_with(long_proof)
+  var unseen = Player { game: player.game, session: ui.Session.new((80, 24)) }
+  office = player.look_at("C20")
+  for keys in [escape, "/C20\r", "1", "x", "s", "v", "x/05:44\r"] {
+    expect player.press(keys) == unseen.press(keys)
+  }
+
+  expect player.press("").contains("· 1 of ") and player.cursor_row().contains("F6 ")
+  expect player.press("x/C20\r").contains("C20 --:--")
+  expect player.press(" nb") == office
+  expect office.contains("05:44 on camera")
+    and office.contains("1 look left")
+    and office.contains("★★★★★")
 }

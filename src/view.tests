@@ -196,7 +196,7 @@ fn model_sums(file: [records.Record], pins: [Size], is_closed: Bool) -> List<Tex
   })
 }
 
-fn sums_on(screen: Str) -> List<Text> {
+pub fn sums_on(screen: Str) -> List<Text> {
   var sums = List<Text>(), waiting = List<Text>()
   for row in rows_with(screen, " ") {
     if row.contains(" needs ") { waiting.push(row) }
@@ -432,7 +432,9 @@ test "no page of a case has words cut off at 80 by 24" (seed: u32) {
   for _ in 0..=number { player.check_nothing_is_cut("n ") }
   for keys in ["n", "b", "\x1b[F", "a"] { player.check_nothing_is_cut(keys) }
   if player.game.page == :office {
-    for keys in [escape, "b", down, "\r", "y"] { player.check_nothing_is_cut(keys) }
+    for keys in ["v", escape, "b", down, "v", down, "v", "\r", "y"] {
+      player.check_nothing_is_cut(keys)
+    }
   }
 
   for keys in ["\x1b[F", "\r"] { player.check_nothing_is_cut(keys) }

@@ -26,7 +26,14 @@ pub fn work_out(file: [Record], pins: [Size]) -> List<Working> {
     is_in_order(file, result.map(working => working.at))
   }
 
-  order = in_order(file, pins)
+  add_up(file, in_order(file, pins))
+}
+
+// Works out the sums for pins that are already in order.
+pub fn add_up(file: [Record], order: [Size]) -> List<Working> {
+  require every at in order { at < file.size }
+  claim result.map(working => working.at) == order and are_worked_out(file, result)
+
   var done = List<Working>()
   for index, at in order {
     invariant done.map(working => working.at) == order[..index]
@@ -37,7 +44,7 @@ pub fn work_out(file: [Record], pins: [Size]) -> List<Working> {
   done
 }
 
-fn in_order(file: [Record], pins: [Size]) -> List<Size> {
+pub fn in_order(file: [Record], pins: [Size]) -> List<Size> {
   require every at in pins { at < file.size }
   claim is_permutation(result, pins) and every at in result { at < file.size }
   claim if evidence.ends_within_the_day(file) { is_in_order(file, result) }
