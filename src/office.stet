@@ -39,11 +39,17 @@ pub fn show(edit app: App) {
   look.key_row(
     keys + [("Enter", "name {name}"), ("Esc", "records"), ("h", "handbook"), ("?", "keys")]
   )
-  if ui.is_pressed(:up) and app.suspect_row > 0 { app.suspect_row -= 1 }
-  if ui.is_pressed(:down) and app.suspect_row + 1 < suspects.size { app.suspect_row += 1 }
+  if ui.is_pressed(:up) { choose(edit app, -1, suspects.size) }
+  if ui.is_pressed(:down) { choose(edit app, 1, suspects.size) }
   if ui.is_pressed(:char('v')) { app.look_up(chosen) }
   if ui.is_pressed(:enter) { app.is_confirming = true }
   if look.is_back_pressed() { app.page = :desk }
+}
+
+// Past the first suspect or the last, the page scrolls on to the other pins.
+fn choose(edit app: App, step: Int, count: Size) {
+  row = app.suspect_row + step
+  if 0 <= row < count { app.suspect_row = row } else { ui.scroll_by("pins", step) }
 }
 
 // The sums take the camera's times. The order stays the board's, so that a look moves no pin.
@@ -53,9 +59,10 @@ fn lay_out(audit: Audit) -> List<Working> {
 
 fn pins(audit: Audit, laid_out: [Working], chosen: Size) {
   on_camera = audit.file_on_camera()
-  var rows = List<List<Run>>()
+  var rows = List<List<Run>>(), chosen_row = 0
   for working in laid_out {
     rows.append(board.sum_rows(on_camera, working, marks_broken: true))
+    if working.at == chosen { chosen_row = rows.size }
     row = board.pin_row(audit.dealt.file, working.at)
     rows.push(if working.at == chosen { highlighted(row) } else { row })
     if audit.camera_time(working.at) is some(time) {
@@ -64,6 +71,12 @@ fn pins(audit: Audit, laid_out: [Working], chosen: Size) {
   }
 
   ui.scroll_list("pins", rows.size, takes_focus: false, item => look.line(rows[item]))
+
+  // The chosen suspect is centered whenever it or the room changes, with the sums on either side.
+  (first, end) = ui.visible_items("pins")
+  if ui.has_changed("center", "{chosen_row} of {rows.size} in {end - first}") {
+    ui.scroll_to("pins", max(chosen_row - (end - first) / 2, 0))
+  }
 }
 
 // This has a row of its own, since a long entry leaves no room to say which time is which.

@@ -1,4 +1,5 @@
 import ./cases
+import ./chains
 import ./view { Player, down, escape, rows_with, sums_on, up }
 
 // A proof of tour 11's last case, whose false entry is C20.
@@ -220,4 +221,50 @@ test "there's no camera before a proof, and its times stay out of the records" {
   expect office.contains("05:44 on camera")
     and office.contains("1 look left")
     and office.contains("★★★★★")
+}
+
+// Accuses with every record that's on a broken chain, which makes for the longest page.
+fn with_every_witness(seed: u32, number: cases.CaseNumber, size: (Int, Int)) -> Player {
+  var player = Player.on_tour(seed, number, size)
+  broken = chains.all_chains(player.game.audit.dealt.file).filter(chain => chain.is_broken())
+  for at in Set.of(broken.flat_map(chain => chain.links)) { player.game.audit.toggle_pin(at) }
+  _ = player.press("a")
+  player
+}
+
+// The office's pins and sums, without the scroll bar.
+fn page_rows(screen: Str) -> List<Text> {
+  rows = screen.lines().filter(row => row.starts_with("│"))
+  rows.map(row => row.char_list()[1..77].map(c => "{c}").join(""))
+}
+
+test "the arrows bring every row of a long page into view, and keep the chosen suspect there" {
+  (seed, number) = each((115, 1), (31, 2), (58, 4), (6, 6))
+  var player = with_every_witness(u32(seed), number, (80, 24))
+  var tall = with_every_witness(u32(seed), number, (80, 250))
+  whole = page_rows(tall.press("v")).filter(row => not row.is_blank())
+  var seen = Set.of(page_rows(player.press("v")))
+  expect whole.size > 20 and not seen.has_all(Set.of(whole))
+
+  for _ in 1..player.game.audit.suspects().size {
+    seen.extend(page_rows(player.press(down)))
+    _ = tall.press(down)
+    expect player.chosen() == tall.chosen()
+
+    // It's in view on coming back, too.
+    expect player.press("") == player.press(each("hh", escape + "b"))
+  }
+
+  for key in [down, up] {
+    for _ in whole { seen.extend(page_rows(player.press(key))) }
+  }
+
+  expect seen == Set.of(whole)
+}
+
+test "Page Up and Page Down scroll without choosing, and a look shows its suspect again" {
+  var player = with_every_witness(31, 2, (80, 24))
+  first = player.chosen()
+  expect not player.press("\x1b[6~").contains("● {first} ")
+  expect times_of(player.press("v"), first) is not none
 }
