@@ -10,7 +10,7 @@ pub type Page = briefing | desk | board | office | closed | report
 // Something that the player reads on top of the page.
 pub type Leaflet = handbook | keys
 
-pub data Result { number: CaseNumber, stars: Stars }
+pub data Result { number: CaseNumber, stars: Stars, is_named_rightly: Bool }
 
 pub data App {
   seed: u32,
@@ -93,7 +93,12 @@ pub fn App.move_on(edit self) {
     @number == old @number + 1 and @audit.dealt.number == @number
   }
 
-  @results.push(Result { number: @number, stars: @audit.stars })
+  @results.push(Result {
+    number: @number,
+    stars: @audit.stars,
+    is_named_rightly: @audit.is_named_rightly(),
+  })
+
   if @number == cases.last_case {
     @page = :report
   } else {

@@ -268,3 +268,20 @@ test "Page Up and Page Down scroll without choosing, and a look shows its suspec
   expect not player.press("\x1b[6~").contains("● {first} ")
   expect times_of(player.press("v"), first) is not none
 }
+
+test "each case has fresh looks, and the report marks and counts the right names" {
+  var player = in_office(11, 5, "S4 S7 D6 C8 C23 C24")
+  expect times_of(player.look_at("C8"), "C8") is some(times) and times.ends_with("05:35 on camera")
+  _ = player.press("\ry\r\r")
+
+  var screen = player.accuse_with(long_proof)
+  expect screen.contains("2 looks left") and not screen.contains("on camera")
+  player.choose("C27")
+  screen = player.press("\ry\r")
+  [fifth, sixth] =
+    rows_with(screen, "ly named ").filter(row => row.contains("★")) else panic("{screen}")
+  expect fifth.starts_with("5 ") and fifth.ends_with("★★★★★ ✓ rightly named")
+  expect sixth.starts_with("6 ") and sixth.ends_with("★★★★☆ ✗ wrongly named")
+  expect screen.contains("named 1 of 2") and screen.contains("9 of 10 stars")
+  expect screen.contains("Senior Doubter")
+}

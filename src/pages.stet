@@ -144,6 +144,7 @@ fn naming_text(closed_case: Audit) -> Text {
 
 pub fn report(edit app: App) {
   total = app.results.sum(result => result.stars)
+  named = app.results.count(result => result.is_named_rightly)
   sheet("Report to head office", () => {
     blank()
     for result in app.results {
@@ -151,12 +152,20 @@ pub fn report(edit app: App) {
       look.line([
         run("{result.number}  {place.pad_end(24)}"),
         run(look.stars(result.stars), look.pinned),
+        if result.is_named_rightly {
+          run("  ✓ rightly named", look.praise)
+        } else {
+          run("  ✗ wrongly named", look.alarm)
+        },
       ])
     }
 
     blank()
     ui.text(
       "Not one flawless morning. You earned {total} of {app.results.size * audit.max_stars} stars."
+    )
+    ui.text(
+      "You rightly named {named} of {app.results.size.with_noun("false entry", "false entries")}."
     )
     ui.text("Head office names you {story.rank(total / app.results.size)}.", style: look.praise)
   })

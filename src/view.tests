@@ -321,6 +321,7 @@ test "a tour runs through six briefings to a report, and then starts again" {
   }
 
   expect player.press("").contains("29 of 30 stars")
+  expect player.press("").contains("named 6 of 6")  // Some of them had just one suspect.
   expect player.press("\r").contains("Case 1 of 6") and player.game.seed == 2
   expect player.game.results.is_empty()
 }
