@@ -114,6 +114,8 @@ test "the records then neither offer nor take the keys for pins and nudges" {
   expect not ["Space", "nudge", "board", "accuse"].any(word => screen.contains(word))
   before = copy player.game
   expect player.press(each(" ", "n", "c", "\r")) == screen and player.game == before
+  keys = player.press("?")
+  expect keys.contains("╭ Keys") and not keys.contains("Space") and not keys.contains("nudge")
 }
 
 fn Player.look_at(edit self, suspect: Str) -> Text {

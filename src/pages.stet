@@ -44,6 +44,11 @@ pub fn briefing(edit app: App) {
     )
     blank()
     ui.text(
+      "An accepted proof leads to the back office, where you get two looks at the kitchen camera "
+        + "and name the false entry. A wrong name costs a star."
+    )
+    blank()
+    ui.text(
       "The shortest proof here takes {cases.chain_length(app.number)} records.",
       style: look.strong,
     )
@@ -84,21 +89,45 @@ const key_guide: List<(Text, Text)> = [
   ("1-5", "Follow a link to a person, a thing or a time"),
   ("Esc", "Go back"),
   ("x", "Show all the records again"),
-  ("Space", "Pin or unpin a record"),
-  ("b", "Open the pinboard, which adds up the waits for you"),
-  ("a", "Accuse, with the pins as your proof. A refusal costs a star"),
   ("t", "Follow the tip-off"),
-  ("n", "Take a nudge, which shows one record of a proof and costs a star"),
   ("h", "Read the handbook"),
   ("q", "Quit"),
 ]
 
-pub fn keys() {
+const proving_keys: List<(Text, Text)> = [
+  ("Space", "Pin or unpin a record"),
+  ("b", "Open the pinboard, which adds up the waits for you"),
+  ("a", "Accuse, with the pins as your proof. A refusal costs a star"),
+  ("n", "Take a nudge, which shows one record of a proof and costs a star"),
+]
+
+const office_keys: List<(Text, Text)> = [
+  ("↑ ↓", "Choose a suspect, which is a checklist entry that you pinned"),
+  ("v", "See on camera when its job was done. You get two looks per case"),
+  ("Enter", "Name it as false, and y confirms. A wrong name costs a star"),
+  ("Esc", "Leave for the records. From there, a or b brings you back"),
+]
+
+pub fn keys(app: App) {
   sheet("Keys", () => {
-    for (key, action) in key_guide {
-      look.line([run(key.pad_end(8), look.key_style), run(action)])
+    key_lines(key_guide)
+    if not app.audit.is_proved or app.audit.is_closed() {
+      ui.label("Until your proof is accepted", style: look.strong)
+      key_lines(proving_keys)
     }
+
+    ui.label(
+      "In the back office, once your proof is accepted and your pins are fixed",
+      style: look.strong,
+    )
+    key_lines(office_keys)
   })
+}
+
+fn key_lines(guide: [(Text, Text)]) {
+  for (key, action) in guide {
+    look.line([run(key.pad_end(8), look.key_style), run(action)])
+  }
 }
 
 pub fn closed(edit app: App) {

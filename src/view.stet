@@ -36,7 +36,7 @@ fn show_page(edit app: App) {
 fn show_leaflet(edit app: App, leaflet: Leaflet) {
   match leaflet {
     :handbook => pages.rules()
-    :keys => pages.keys()
+    :keys => pages.keys(app)
   }
 
   look.key_row([("Esc", "back"), ("↑↓", "scroll")])

@@ -310,6 +310,17 @@ test "the keys say what a nudge costs" {
   expect rows_with(player.press("?"), " ").join(" ").contains("a proof and costs a star")
 }
 
+test "the briefing and the keys tell of the office, and need no scrolling at 80 by 24" {
+  var player = Player { ..Player.new(), game: App.new(u32(each(0..12)), 2) }
+  briefing = rows_with(player.press(""), " ").join(" ")
+  expect briefing.contains("two looks at the kitchen camera and name the false entry")
+  expect briefing.contains("one written time to the next.")
+
+  keys = player.press("?")
+  expect keys.contains("two looks per case") and keys.contains("A wrong name costs a star")
+  expect keys.contains("↑ ↓     Move") and keys.contains("a or b brings you back")
+}
+
 test "a tour runs through six briefings to a report, and then starts again" {
   var player = Player { ..Player.new(), game: App.new(1, 1) }
   for number in 1..=6 {
