@@ -1,6 +1,7 @@
+import random
 import ./cases
 import ./chains
-import ./view { Player, down, escape, rows_with, sums_on, up }
+import ./view { Player, down, escape, game_keys, model_sums, rows_with, sums_on, up }
 
 // A proof of tour 11's last case, whose false entry is C20.
 const long_proof = "S4 S7 D6 C8 C20 C27 C29"
@@ -286,4 +287,134 @@ test "each case has fresh looks, and the report marks and counts the right names
   expect sixth.starts_with("6 ") and sixth.ends_with("★★★★☆ ✗ wrongly named")
   expect screen.contains("named 1 of 2") and screen.contains("9 of 10 stars")
   expect screen.contains("Senior Doubter")
+}
+
+// Pins some of the case's broken chains, in any order. Every proof is made of those.
+fn with_any_proof(seed: u32, number: cases.CaseNumber, size: (Int, Int)) -> Player {
+  var player = Player.on_tour(seed, number, size), rng = random.new(seed)
+  broken = chains.all_chains(player.game.audit.dealt.file).filter(chain => chain.is_broken())
+  some_chains = rng.sample(broken, 1 + rng.below(broken.size))
+  var positions = Set.of(some_chains.flat_map(chain => chain.links)).keys()
+  rng.shuffle(edit positions)
+  for at in positions { player.game.audit.toggle_pin(at) }
+  player
+}
+
+fn pin_names(screen: Str) -> List<Text> {
+  rows_with(screen, "●").map(row => "{row.words().list()[1]}")
+}
+
+// The checklist entries that a broken sum rests on, from the top, by the screen's words alone.
+fn entries_behind_the_mark(screen: Str) -> List<Text> {
+  sums = sums_on(screen)
+  var sum = sums.first_where(each => each.starts_with("✗")) else panic("no sum is broken")
+  var path: List<Text> = [word_after(sum, " for ")]
+  loop {
+    origin = word_after(sum, " after ")
+    path.insert(0, origin)
+    if not screen.contains("● {origin.pad_end(4)}--:--") { break }
+    above = sums.filter(each => each.ends_with(" for {origin}") and each.contains("at best"))
+    sum = above.max_by(each => word_after(each, "): ")) else panic("its time came from somewhere")
+  }
+
+  path.filter(name => name.starts_with("C"))
+}
+
+fn word_after(text: Str, phrase: Str) -> Text {
+  text.cut_text(phrase).1?.words().first() else panic("nothing follows {phrase} in {text}")
+}
+
+// Each look halves the entries. A time that differs, or a broken sum above the entry, puts the lie
+// there or higher up.
+fn check_deduction(seed: u32, number: cases.CaseNumber) {
+  var player = with_any_proof(seed, number, (80, 60))
+  var screen = player.press("a")
+  if screen.contains("╭ The back office") {
+    var entries = entries_behind_the_mark(screen)
+    while entries.size > 1 {
+      middle = (entries.size - 1) / 2
+      screen = player.look_at(entries[middle])
+      times = times_of(screen, entries[middle]) else panic("it took a third look")
+      [written, _, _, seen, ..] = times.words().list() else panic("it gives both times")
+      is_marked =
+        sums_on(screen).any(sum => sum.starts_with("✗") and sum.ends_with(" for {entries[middle]}"))
+      is_at_or_above = is_marked or (written != "--:--" and written != seen)
+      entries = if is_at_or_above { entries[..=middle] } else { entries[middle + 1..] }
+    }
+
+    player.choose(entries[0])
+    screen = player.press("\ry")
+  }
+
+  expect screen.contains("You were right") and screen.contains("★★★★★")
+}
+
+test "a player who reads only the screen finds the false entry in two looks" (seed: u32) {
+  set_time_limit(120s)
+  check_deduction(seed, 1 + seed % cases.last_case)
+}
+
+test "so do they in every case of these tours" {
+  set_time_limit(120s)
+  check_deduction(u32(each(0, 3, 6, 11)), each(1..=cases.last_case))
+}
+
+// The styles of each row that has this phrase, apart from the chosen suspect's highlight.
+fn Player.styles_of(edit self, phrase: Str) -> List<List<Style>> {
+  rows = @frame().runs().filter(row => row.map(part => part.text).join("").contains(phrase))
+  rows.map(row => {
+    var styles = row.map(part => Style { ..part.style, reverse: false })
+    styles.dedup()  // The highlight ends where the text does, which splits a run in two.
+    styles
+  })
+}
+
+test "whatever is looked up, the sums are the model's, and no pin moves or stands out" (seed: u32) {
+  set_time_limit(120s)
+  var player = with_any_proof(seed, 2 + seed % 3, (80, 60)), rng = random.new(seed)
+  dealt = copy player.game.audit.dealt
+  on_board = pin_names(player.press("b"))
+  suspects = on_board.filter(name => name.starts_with("C"))
+  expect player.press("a").contains("╭ The back office") == (suspects.size > 1)
+  if suspects.size == 1 { return }
+  expect player.chosen() == suspects[0]
+
+  var file = copy dealt.file
+  for at in rng.sample(player.game.audit.suspects(), 2) {
+    name = records.reference(file, at)
+    screen = player.look_at(name)
+    file[at].time = dealt.true_times[at]
+    expect times_of(screen, name)
+      == "{dealt.file[at].time_text()} as written, {file[at].time_text()} on camera"
+    expect sums_on(screen).sorted() == model_sums(file, player.game.audit.pins, true).sorted()
+    expect pin_names(screen) == on_board
+  }
+
+  for phrase in [" on camera", "--:-- ✓"] {
+    styles = player.styles_of(phrase)
+    for row in styles { expect row == styles[0] }
+  }
+}
+
+test "no keys change a proof's pins, cost a star before the name or give a third look" (
+  choices: List<u8>,
+  columns: u8,
+  rows: u8,
+) {
+  set_time_limit(120s)
+  var player = with_every_witness(31, 2, (columns % 100, rows % 40))
+  proof_pins = copy player.game.audit.pins
+  var seen = Set<Size>()
+  keys = game_keys + [down, "v", down, "v", "b"]
+  for choice in choices {
+    key = keys[choice % keys.size]
+    was_asking = player.game.is_confirming
+    _ = player.press(key)
+    audit = player.game.audit
+    seen.extend(proof_pins.filter(at => audit.camera_time(at) is not none))
+    expect audit.pins == proof_pins and audit.hinted == [] and seen.size <= 2
+    expect audit.is_closed() == (was_asking and key == "y")
+    if audit.is_closed() { break }
+    expect audit.stars == 5
+  }
 }

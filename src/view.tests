@@ -177,7 +177,7 @@ test "pins show in the list, and come off on the board" {
 }
 
 // The sums that the model would write on the board, each with the pin that it leads to.
-fn model_sums(file: [records.Record], pins: [Size], is_closed: Bool) -> List<Text> {
+pub fn model_sums(file: [records.Record], pins: [Size], marks_broken: Bool) -> List<Text> {
   pinned = pins.map(at => file[at])
   readings = pinned.map(auditor.read_record)
   auditor.waits_in(pinned).map(((earlier, later, wait)) => {
@@ -187,7 +187,7 @@ fn model_sums(file: [records.Record], pins: [Size], is_closed: Bool) -> List<Tex
     var sum = "{thing} needs {wait} min after {origin} (rule {auditor.rule_about(thing)})"
     if auditor.time_at_best(readings, earlier) is some(time) {
       sum += ": {records.clock(time + wait)} at best"
-      if is_closed and readings[later].time is some(written) and written < time + wait {
+      if marks_broken and readings[later].time is some(written) and written < time + wait {
         sum = "✗ {sum}, {time + wait - written} min short"
       }
     }
@@ -358,7 +358,8 @@ test "a player who's stuck can finish any case by nudges" {
   expect player.close_case().contains("Case closed")
 }
 
-const game_keys: List<Text> = [
+pub const game_keys: List<Text> = [
+  up,
   down,
   left,
   right,
@@ -382,6 +383,8 @@ const game_keys: List<Text> = [
   "?",
   "a",
   "c",
+  "v",
+  "y",
 ]
 
 test "only the keys for pins change them, at any size of screen" (
