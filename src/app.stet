@@ -70,6 +70,9 @@ pub fn App.look_up(edit self, suspect: Size) {
 }
 
 pub fn App.name(edit self, suspect: Size) {
+  require @audit.is_suspect(suspect)
+  claim @page == :closed and @audit.is_closed()
+
   @audit.name(suspect)
   @page = :closed
 }
@@ -92,6 +95,15 @@ pub fn App.move_on(edit self) {
   claim if old @number < cases.last_case {
     @number == old @number + 1 and @audit.dealt.number == @number
   }
+
+  claim @results
+    == old @results + [
+      Result {
+        number: old @number,
+        stars: old @audit.stars,
+        is_named_rightly: old @audit.named == old @audit.dealt.forged,
+      },
+    ]
 
   @results.push(Result {
     number: @number,

@@ -34,9 +34,35 @@ pub type Audit {
       and any at in 0..@dealt.file.size { not @pins.has(at) }
   }
   // Only a proof leads to a closed case.
-  claim if @named is some(at) { @is_proved and @pins.has(at) }
+  claim if @named is some(at) { @is_proved and is_pinned_entry(@dealt, @pins, at) }
+  // The camera is only for the suspects of an accepted proof, and for two at most.
+  claim @looked_up.size <= 2
+    and every at in @looked_up { @is_proved and is_pinned_entry(@dealt, @pins, at) }
+  // No look is ever given back, and a name is final.
+  claim every pub method {
+    @dealt == old @dealt
+      and every at in old @looked_up { @looked_up.has(at) }
+      and (old @named is none or @named == old @named)
+  }
+  // An accepted proof stays as it is, and only a name can cost a star after it.
+  claim every pub method {
+    if old @is_proved {
+      @is_proved
+        and @pins == old @pins
+        and @hinted == old @hinted
+        and (@named != old @named or @stars == old @stars)
+    }
+  }
 
-pub fn Audit.new(take dealt: Case) -> Audit { Audit { dealt } }
+pub spec fn is_pinned_entry(dealt: Case, pins: [Size], at: Size) -> Bool {
+  pins.has(at) and at < dealt.file.size and dealt.file[at].ledger() == :checklist
+}
+
+pub fn Audit.new(take dealt: Case) -> Audit {
+  claim result.dealt == dealt and result.looks_left() == 2 and not result.is_proved
+
+  Audit { dealt }
+}
 
 pub fn Audit.is_closed(self) -> Bool { @named is not none }
 
@@ -47,7 +73,13 @@ pub fn Audit.is_suspect(self, at: Size) -> Bool {
   @is_proved and @pins.has(at) and @dealt.file[at].ledger() == :checklist
 }
 
-pub fn Audit.suspects(self) -> List<Size> { @pins.filter(at => @is_suspect(at)) }
+pub fn Audit.suspects(self) -> List<Size> {
+  claim every at: Size {
+    result.has(at) == (@is_proved and is_pinned_entry(@dealt, @pins, at))
+  }
+
+  @pins.filter(at => @is_suspect(at))
+}
 
 // Pins that were accepted as a proof stay as they are.
 pub fn Audit.toggle_pin(edit self, at: Size) {
@@ -67,6 +99,12 @@ pub fn Audit.unpin_all(edit self) {
 pub fn Audit.accuse(edit self) -> Verdict {
   claim result == judge.judge(cases.pick(@dealt.file, @pins)) and @is_proved == (result == :proof)
   claim @pins == old @pins and @dealt == old @dealt
+
+  // A proof costs nothing, and closes the case at once if the false entry is its only suspect.
+  claim if result == :proof and old @named is none {
+    @stars == old @stars
+      and if @suspects().size == 1 { @named == @dealt.forged } else { @named is none }
+  }
 
   verdict = judge.judge(cases.pick(@dealt.file, @pins))
   prove if not @pins.has(@dealt.forged) { verdict == :consistent } by {
@@ -90,6 +128,12 @@ pub fn Audit.looks_left(self) -> Int { max_looks - @looked_up.size }
 // Looks a suspect up on the camera. Returns false if that would take a look, and none is left.
 pub fn Audit.look_up(edit self, suspect: Size) -> Bool {
   require @is_suspect(suspect)
+  claim result == ((old @looked_up).has(suspect) or (old @looked_up).size < 2)
+  claim if result and not (old @looked_up).has(suspect) {
+    self == Audit { ..old self, looked_up: old @looked_up + [suspect] }
+  } else {
+    self == old self
+  }
 
   if @looked_up.has(suspect) { return true }
   if @looks_left() == 0 { return false }
@@ -99,11 +143,24 @@ pub fn Audit.look_up(edit self, suspect: Size) -> Bool {
 
 // When the job was really done, if the player has looked it up.
 pub fn Audit.camera_time(self, at: Size) -> Minute? {
+  claim (result is not none) == @looked_up.has(at)
+
+  // It never lies. It agrees with every true record, and with what the false one should have said.
+  claim if result is some(time) {
+    honest = if at == @dealt.forged { @dealt.truth } else { @dealt.file[at] }
+    time == @dealt.true_times[at] and (honest.time is none or honest.time == time)
+  }
+
   if @looked_up.has(at) { @dealt.true_times[at] } else { none }
 }
 
 // The file, with the camera's times standing in for the written ones.
 pub fn Audit.file_on_camera(self) -> List<Record> {
+  claim result.size == @dealt.file.size and every at, record in @dealt.file {
+    result[at]
+      == if @looked_up.has(at) { Record { ..record, time: @dealt.true_times[at] } } else { record }
+  }
+
   var file = copy @dealt.file
   for at in @looked_up { file[at].time = @camera_time(at) }
   file
@@ -112,6 +169,11 @@ pub fn Audit.file_on_camera(self) -> List<Record> {
 // Closes the case, whether or not the name is right. Only the first name counts.
 pub fn Audit.name(edit self, suspect: Size) {
   require @is_suspect(suspect)
+  claim @is_closed()
+  claim if old @named is none {
+    @named == suspect
+      and @stars == if suspect == @dealt.forged { old @stars } else { max(old @stars - 1, 1) }
+  }
 
   if @is_closed() { return }
   @named = suspect

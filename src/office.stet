@@ -54,6 +54,11 @@ fn choose(edit app: App, step: Int, count: Size) {
 
 // The sums take the camera's times. The order stays the board's, so that a look moves no pin.
 fn lay_out(audit: Audit) -> List<Working> {
+  claim result.map(working => working.at)
+    == workings.work_out(audit.dealt.file, audit.pins).map(working => working.at)
+  claim workings.are_worked_out(audit.file_on_camera(), result)
+  claim workings.is_in_order(audit.file_on_camera(), result.map(working => working.at))
+
   workings.add_up(audit.file_on_camera(), workings.in_order(audit.dealt.file, audit.pins))
 }
 

@@ -309,7 +309,7 @@ fn entries_behind_the_mark(screen: Str) -> List<Text> {
   sums = sums_on(screen)
   var sum = sums.first_where(each => each.starts_with("✗")) else panic("no sum is broken")
   var path: List<Text> = [word_after(sum, " for ")]
-  loop {
+  for _ in sums {
     origin = word_after(sum, " after ")
     path.insert(0, origin)
     if not screen.contains("● {origin.pad_end(4)}--:--") { break }
