@@ -41,6 +41,12 @@ pub spec fn is_broken(file: [Record], links: [Int]) -> Bool {
   is_chain(file, links) and soonest(file, links) > not_after(file, links[links.size - 1])
 }
 
+pub spec fn is_broken_among(file: [Record], positions: [Size], links: [Int]) -> Bool {
+  is_broken(file, links) and every at in links {
+    any position in positions { position == at }
+  }
+}
+
 pub spec fn is_relevant(file: [Record], at: Int) -> Bool {
   any path: Trail { is_broken(file, path.links) and path.links.has(at) }
 }
@@ -95,6 +101,26 @@ pub proof fn relevance_carries_over(file: [Record], positions: [Size], pins: [Re
   } by {
     spec filed = Trail { links: in_file(file, positions, pins, trail.links) }
     prove is_broken(file, filed.links) and filed.links.has(positions[pin])
+  }
+}
+
+// Relevant pins have a chain among them that's broken in the whole file.
+pub proof fn a_broken_chain_carries_over(
+  file: [Record],
+  positions: [Size],
+  pins: [Record],
+  pin: Int,
+) {
+  require are_picked(file, positions, pins) and is_relevant(pins, pin)
+  claim any trail: Trail { is_broken_among(file, positions, trail.links) }
+
+  prove every trail: Trail {
+    if is_broken(pins, trail.links) {
+      any filed: Trail { is_broken_among(file, positions, filed.links) }
+    }
+  } by {
+    spec found = Trail { links: in_file(file, positions, pins, trail.links) }
+    prove is_broken_among(file, positions, found.links)
   }
 }
 
