@@ -65,7 +65,6 @@ pub proof fn two_looks_are_enough(work: Audit) {
 
   spec pinned = cases.pick(work.dealt.file, work.pins)
   judge.relevant_pins_are_accepted(pinned)
-  prove evidence.is_relevant(pinned, 0)
   evidence.a_broken_chain_carries_over(work.dealt.file, work.pins, pinned, 0)
 }
 
@@ -113,14 +112,11 @@ proof fn true_links_hold(dealt: Case, links: [Int], from: Int) {
   spec last = links.size - 1
   if from < last {
     true_links_hold(dealt, links[..last], from)
-    waits_for_true_records_hold(dealt, links[last - 1], links[last])
-  }
-}
 
-// That's so even after the false entry, since a lie never changes the thing that the job started.
-proof fn waits_for_true_records_hold(dealt: Case, earlier: Int, later: Int) {
-  require gap(dealt.file, earlier, later) > 0 and later != dealt.forged
-  claim dealt.true_times[earlier] + gap(dealt.file, earlier, later) <= dealt.true_times[later]
+    // That's so even after the false entry, since a lie never changes the thing that it started.
+    prove dealt.true_times[links[last - 1]] + gap(dealt.file, links[last - 1], links[last])
+      <= dealt.true_times[links[last]]
+  }
 }
 
 // The checklist has stages 1 to 4.

@@ -35,11 +35,7 @@ pub fn add_up(file: [Record], order: [Size]) -> List<Working> {
   claim result.map(working => working.at) == order and are_worked_out(file, result)
 
   var done = List<Working>()
-  for index, at in order {
-    invariant done.map(working => working.at) == order[..index]
-
-    done.push(work_out_one(file, done, at))
-  }
+  for at in order { done.push(work_out_one(file, done, at)) }
 
   done
 }
