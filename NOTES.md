@@ -1,7 +1,10 @@
 # Notes
 
 ## Open questions about the spec
-None.
+- How should a record that's put away come back? The ticket gives no way, and rule 6 needs one. `x` and
+  nudges aren't among the things that it says leave a record away, so `x` brings them all back, and a
+  nudge brings back what it shows. So clearing a filter with `x` also undoes all the putting away, which
+  Esc, the arrows and `s` don't. A key of its own would avoid that.
 
 ## Rules that must always hold
 1. Every case can be solved from the records and the handbook that I can see.
@@ -15,6 +18,8 @@ None.
    entry without guessing.
 8. The camera never lies, and I never get more than two looks in a case.
 9. An accepted proof always closes the case, whichever suspect I name.
+10. Putting a record away is free, and never changes the answer to an accusation.
+11. Putting a record away tells me nothing about whether it matters to the case.
 
 ## Other rules that a player would notice
 - An "irrelevant" record is a pin that isn't on any chain of pins that breaks the handbook. So a second
@@ -32,6 +37,14 @@ None.
 - The proof that nudges reveal breaks its rule by at least 3 minutes. Any other is accepted from 1.
 - A search lists the rows that have all of its words, even half typed. A number after a kind of thing,
   as in "Fryer 1", has to be that thing's own.
+- Any listed record can be put away, even one that's pinned or marked with a `!`. A pinned one stays
+  pinned, on the board and in the office. The link panel still speaks of the whole file.
+- The cursor then goes to the record below, or to the one above if it was last. Going back puts it on
+  the record that it left, or else on the next that's listed, or else on the last.
+- A record stays away until `x`, a nudge that shows it, or the next case. A nudge that has nothing left
+  to give brings back the records marked with a `!`, since it says to pin those.
+- The list's title ends with how many are put away in the whole file, if any are. To leave room for that,
+  a long title drops its oldest links, and then the end of its search.
 - A case starts with five stars and never drops below one. Accusing with fewer than two pins is free.
 - A refusal says how many pins are irrelevant, but not which.
 - The board shows its sums at once, but marks none. The back office and the closing page mark each
