@@ -83,7 +83,7 @@ pub fn App.nudge(edit self) {
   claim @audit.pins == old @audit.pins
 
   if @audit.nudge() is some(at) {
-    @browser.go_to(at)
+    @browser.go_to(@audit.dealt.file, at)
     @notice = "{records.reference(@audit.dealt.file, at)} is part of a proof. It's marked with a !"
   } else {
     @notice = "The records marked with a ! are a whole proof. Pin just those."

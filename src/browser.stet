@@ -18,7 +18,10 @@ pub data Filter {
 // `row` is the cursor's place among the records that are listed.
 pub data Place { filter: Filter = Filter {}, row: Size = 0 }
 
-pub type Browser { pub readonly place: Place = Place {}, pub readonly trail: List<Place> = [] }
+// A list that the player left. `selected` is the position in the file of the cursor's record.
+pub data Bookmark { filter: Filter, selected: Size? }
+
+pub type Browser { pub readonly place: Place = Place {}, pub readonly trail: List<Bookmark> = [] }
 
 pub fn Browser.new() -> Browser { Browser {} }
 
@@ -93,32 +96,48 @@ pub fn Browser.selected(self, file: [Record]) -> Size? { @rows(file).get(@place.
 
 pub fn Browser.move_to(edit self, row: Size) { @place.row = row }
 
+// Puts the cursor on this record if it's listed, or else at the top.
+fn Browser.select(edit self, file: [Record], record: Size?) {
+  @place.row = if record is some(at) and @rows(file).find(at) is some(row) { row } else { 0 }
+}
+
 // The cursor stays on its record if that's still listed.
 pub fn Browser.refilter(edit self, file: [Record], take filter: Filter) {
   before = @selected(file)
-  @place = Place { filter }
-  if before is some(at) and @rows(file).find(at) is some(row) { @place.row = row }
+  @place.filter = filter
+  @select(file, before)
+}
+
+fn Browser.leave_bookmark(edit self, file: [Record]) {
+  @trail.push(Bookmark { filter: @place.filter, selected: @selected(file) })
 }
 
 // Lists all that the link reaches, with the cursor on the first record but the one that it was on.
 pub fn Browser.follow(edit self, file: [Record], link: Link) {
   before = @selected(file)
-  @trail.push(replace(edit @place, Place { filter: Filter { link } }))
+  @leave_bookmark(file)
+  @place = Place { filter: Filter { link } }
   if @rows(file).find_where(at => at != before) is some(row) { @place.row = row }
 }
 
 // Lists every record, with the cursor on the one at this position in the file.
-pub fn Browser.go_to(edit self, at: Size) { @trail.push(replace(edit @place, Place { row: at })) }
+pub fn Browser.go_to(edit self, file: [Record], at: Size) {
+  @leave_bookmark(file)
+  @place = Place {}
+  @select(file, at)
+}
 
 // A search covers the whole ledger, whatever link was being followed.
 pub fn Browser.begin_search(edit self, file: [Record]) {
-  @trail.push(@place)
+  @leave_bookmark(file)
   @refilter(file, Filter { ..@place.filter, link: none, search: "" })
 }
 
 // Goes back to where the last link was followed from, or the last search began.
-pub fn Browser.back(edit self) {
-  if @trail.pop() is some(place) { @place = place }
+pub fn Browser.back(edit self, file: [Record]) {
+  bookmark = @trail.pop() else return
+  @place.filter = bookmark.filter
+  @select(file, bookmark.selected)
 }
 
 pub fn Browser.show_all(edit self, file: [Record]) {

@@ -58,10 +58,10 @@ test "links lead along a chain in both directions, and back again" {
   expect browser.selected(file) == 1
   browser.follow(file, :thing(:person(:gus)))
   expect browser.selected(file) == 3
-  browser.back()
+  browser.back(file)
   expect browser.selected(file) == 1
-  browser.back()
-  browser.back()
+  browser.back(file)
+  browser.back(file)
   expect browser == Browser.new()
 }
 
@@ -76,7 +76,7 @@ test "the cursor stays on its record while that's listed" {
   expect browser.selected(file) is none
 }
 
-test "every record can be listed again" (place: Place, trail: List<Place>) {
+test "every record can be listed again" (place: Place, trail: List<Bookmark>) {
   var browser = Browser { place, trail }
   browser.show_all(file)
   expect browser.rows(file) == [0, 1, 2, 3, 4]

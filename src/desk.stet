@@ -65,7 +65,7 @@ fn record_list(edit app: App) {
 // Names the last few links that were followed, and the other filters.
 fn list_title(app: App) -> Text {
   filter = app.browser.place.filter
-  var steps = app.browser.trail.last_items(2).filter_map(place => place.filter.link?.title())
+  var steps = app.browser.trail.last_items(2).filter_map(earlier => earlier.filter.link?.title())
   steps.push(filter.link?.title() else "Records")
   var title = steps.join(" › ")
   if not filter.search.is_blank() { title += " · with “{filter.search}”" }
@@ -174,7 +174,7 @@ fn search_box(edit app: App) {
   if filter != app.browser.place.filter { app.browser.refilter(app.audit.dealt.file, filter) }
   if ui.is_pressed(:escape) {
     app.is_searching = false
-    app.browser.back()
+    app.browser.back(app.audit.dealt.file)
   }
 }
 
@@ -185,7 +185,7 @@ fn browsing_keys(edit app: App) {
   if ui.is_pressed(:left) or ui.is_pressed(:tab, mods: :shift) { turn_tab(edit app, -1) }
   if ui.is_pressed(:char('t')) { app.follow_tip() }
   if ui.is_pressed(:char('x')) { app.browser.show_all(file) }
-  if look.is_back_pressed() { app.browser.back() }
+  if look.is_back_pressed() { app.browser.back(file) }
   if ui.is_pressed(:char('/')) {
     app.is_searching = true
     app.browser.begin_search(file)
