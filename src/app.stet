@@ -79,6 +79,8 @@ pub fn App.name(edit self, suspect: Size) {
 
 pub fn App.follow_tip(edit self) { @browser.follow(@audit.dealt.file, :thing(@audit.dealt.tip)) }
 
+pub fn App.put_away(edit self) { @browser.put_away(@audit.dealt.file) }
+
 pub fn App.nudge(edit self) {
   claim @audit.pins == old @audit.pins
 

@@ -1,4 +1,4 @@
-// Which records are listed: filters, links, and the way back.
+// Which records are listed: filters, links, the way back, and what's put away.
 import ./handbook
 import ./records { Ledger, Minute, Record, Thing }
 
@@ -21,7 +21,12 @@ pub data Place { filter: Filter = Filter {}, row: Size = 0 }
 // A list that the player left. `selected` is the position in the file of the cursor's record.
 pub data Bookmark { filter: Filter, selected: Size? }
 
-pub type Browser { pub readonly place: Place = Place {}, pub readonly trail: List<Bookmark> = [] }
+pub type Browser {
+  pub readonly place: Place = Place {},
+  pub readonly trail: List<Bookmark> = [],
+  // The positions in the file of the records that are put away, which no filter lists.
+  pub readonly away: List<Size> = [],
+}
 
 pub fn Browser.new() -> Browser { Browser {} }
 
@@ -80,15 +85,19 @@ fn Filter.rank(self, record: Record) -> Int {
   if @link is some(:thing(thing)) and handbook.needs(record, thing) { 1 } else { 0 }
 }
 
+// The positions in `file` of the records that it admits, in order, even those that are put away.
+fn Filter.matches(self, file: [Record]) -> List<Size> {
+  admitted = List.filled_by(file.size, at => Size(at)).filter(at => @admits(file, at))
+  admitted.sorted_by(at => @rank(file[at]))
+}
+
 // The positions in `file` of the records that are listed, in order.
 pub fn Browser.rows(self, file: [Record]) -> List<Size> {
   claim if @place.filter == Filter {} {
-    every at in 0..file.size { result.has(at) }
+    every at in 0..file.size { result.has(at) != @away.has(at) }
   }
 
-  filter = @place.filter
-  admitted = List.filled_by(file.size, at => Size(at)).filter(at => filter.admits(file, at))
-  admitted.sorted_by(at => filter.rank(file[at]))
+  @place.filter.matches(file).filter(at => not @away.has(at))
 }
 
 // The position in `file` of the record under the cursor, or none if nothing is listed.
@@ -99,6 +108,21 @@ pub fn Browser.move_to(edit self, row: Size) { @place.row = row }
 // Puts the cursor on this record if it's listed, or else at the top.
 fn Browser.select(edit self, file: [Record], record: Size?) {
   @place.row = if record is some(at) and @rows(file).find(at) is some(row) { row } else { 0 }
+}
+
+// Puts the cursor on this record if it's listed, or else on the next that is, or else on the last.
+fn Browser.select_from(edit self, file: [Record], record: Size) {
+  matches = @place.filter.matches(file)
+  above = matches[..matches.find(record) else panic("the cursor was on it, under this filter")]
+  row = above.count(at => not @away.has(at))
+  @place.row = if 0 < row == @rows(file).size { row - 1 } else { row }
+}
+
+// Takes the record under the cursor out of every list.
+pub fn Browser.put_away(edit self, file: [Record]) {
+  at = @selected(file) else return
+  @away.push(at)
+  @select_from(file, at)
 }
 
 // The cursor stays on its record if that's still listed.
@@ -120,9 +144,11 @@ pub fn Browser.follow(edit self, file: [Record], link: Link) {
   if @rows(file).find_where(at => at != before) is some(row) { @place.row = row }
 }
 
-// Lists every record, with the cursor on the one at this position in the file.
+// Drops the filters, and puts the cursor on the record at this position in the file, which comes
+// back if it was put away.
 pub fn Browser.go_to(edit self, file: [Record], at: Size) {
   @leave_bookmark(file)
+  @away.retain(other => other != at)
   @place = Place {}
   @select(file, at)
 }
@@ -136,14 +162,15 @@ pub fn Browser.begin_search(edit self, file: [Record]) {
 // Goes back to where the last link was followed from, or the last search began.
 pub fn Browser.back(edit self, file: [Record]) {
   bookmark = @trail.pop() else return
-  @place.filter = bookmark.filter
-  @select(file, bookmark.selected)
+  @place = Place { filter: bookmark.filter }
+  if bookmark.selected is some(at) { @select_from(file, at) }
 }
 
 pub fn Browser.show_all(edit self, file: [Record]) {
   // So `rows` lists every record, and none is hidden for good.
-  claim @place.filter == Filter {}
+  claim @place.filter == Filter {} and @away.is_empty()
 
-  @trail.clear()
-  @refilter(file, Filter {})
+  before = @selected(file)
+  self = Browser.new()
+  @select(file, before)
 }

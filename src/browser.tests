@@ -76,8 +76,8 @@ test "the cursor stays on its record while that's listed" {
   expect browser.selected(file) is none
 }
 
-test "every record can be listed again" (place: Place, trail: List<Bookmark>) {
-  var browser = Browser { place, trail }
+test "every record can be listed again" (place: Place, trail: List<Bookmark>, away: List<Size>) {
+  var browser = Browser { place, trail, away }
   browser.show_all(file)
   expect browser.rows(file) == [0, 1, 2, 3, 4]
 }

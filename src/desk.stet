@@ -45,7 +45,7 @@ fn ledger_tabs(current: Ledger?) {
 fn record_list(edit app: App) {
   file = app.audit.dealt.file
   rows = app.browser.rows(file)
-  ui.panel("{list_title(app)} · {rows.size} of {file.size}", height: :fill, () => {
+  ui.panel("{list_title(app)} · {counts(app, rows.size)}", height: :fill, () => {
     if rows.is_empty() {
       way_out = if app.is_searching { "Esc to go back" } else { "x to show them all" }
       return ui.label(" No records match. Press {way_out}.", style: look.muted)
@@ -71,6 +71,11 @@ fn list_title(app: App) -> Text {
   if not filter.search.is_blank() { title += " · with “{filter.search}”" }
   if filter.is_by_time { title += " · by time" }
   title
+}
+
+fn counts(app: App, listed: Size) -> Text {
+  of_all = "{listed} of {app.audit.dealt.file.size}"
+  if app.browser.away.is_empty() { of_all } else { "{of_all} · {app.browser.away.size} put away" }
 }
 
 fn link_panel(app: App) {
@@ -184,6 +189,7 @@ fn browsing_keys(edit app: App) {
   if ui.is_pressed(:right) or ui.is_pressed(:tab) { turn_tab(edit app, 1) }
   if ui.is_pressed(:left) or ui.is_pressed(:tab, mods: :shift) { turn_tab(edit app, -1) }
   if ui.is_pressed(:char('t')) { app.follow_tip() }
+  if ui.is_pressed(:char('d')) { app.put_away() }
   if ui.is_pressed(:char('x')) { app.browser.show_all(file) }
   if look.is_back_pressed() { app.browser.back(file) }
   if ui.is_pressed(:char('/')) {

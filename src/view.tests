@@ -8,8 +8,8 @@ import ./records
 
 pub const up = "\x1b[A"
 pub const down = "\x1b[B"
-const right = "\x1b[C"
-const left = "\x1b[D"
+pub const right = "\x1b[C"
+pub const left = "\x1b[D"
 pub const escape = "\x1b"
 
 pub data Player { game: App, session: ui.Session }
@@ -375,6 +375,7 @@ pub const game_keys: List<Text> = [
   "5",
   "/",
   "s",
+  "d",
   "x",
   "t",
   "n",

@@ -1,0 +1,154 @@
+import ./view { Player, down, escape, left, right, up }
+
+const end = "\x1b[F"
+
+fn first_case() -> Player { Player.on_tour(3, 1) }
+
+// The screen's lines from the list's title to its last row.
+fn Player.list_lines(edit self) -> List<Text> {
+  lines = @press("").lines()
+  last = lines.find_where(line => line.starts_with("╰")) else panic("the list has a frame")
+  lines[2..last].map(line => "{line}")
+}
+
+fn Player.title(edit self) -> Text { @list_lines()[0].trim_prefix("╭ ").cut_text(" ─").0 }
+
+fn reference_on(row: Str) -> Text {
+  row.replace("│", " ").replace("●", " ").replace("!", " ").words().first() else ""
+}
+
+// The references that are in view.
+fn Player.listed(edit self) -> List<Text> {
+  rows = @list_lines()[1..].filter(line => line.contains(":"))
+  rows.map(row => reference_on(row))
+}
+
+fn Player.cursor(edit self) -> Text { reference_on(@cursor_row()) }
+
+// Moves within the list. Unlike `pin`, this doesn't press x, which would bring every record back.
+fn Player.move_to(edit self, name: Str) {
+  _ = @press("\x1b[H")
+  for _ in 0..@game.audit.dealt.file.size {
+    if @cursor() == name { return }
+    _ = @press(down)
+  }
+
+  panic("{name} isn't listed")
+}
+
+fn Player.press_on(edit self, names: Str, key: Str) {
+  for name in names.words() {
+    @move_to(name)
+    _ = @press(key)
+  }
+}
+
+test "d puts a record away for free, and the cursor goes to the one below" {
+  var player = first_case()
+  expect player.title() == "Records · 33 of 33"
+  _ = player.press("d")
+  expect player.listed()[0] == "C2" and player.cursor() == "C2"
+  expect player.title() == "Records · 32 of 33 · 1 put away"
+  expect player.press("d").contains("★★★★★") and player.cursor() == "C3"
+  expect player.title() == "Records · 31 of 33 · 2 put away"
+}
+
+test "the cursor goes up from the last record, and every ledger counts it as put away" {
+  var player = first_case()
+  expect not player.press(end + "d").contains("R5") and player.cursor() == "R4"
+  _ = player.press(left)
+  expect player.listed() == ["R1", "R2", "R3", "R4"]
+  expect player.title() == "Records · 4 of 33 · 1 put away"
+  _ = player.press(left.repeat(3))
+  expect player.listed() == ["S1", "S2", "S3", "S4"]
+  expect player.title() == "Records · 4 of 33 · 1 put away"
+}
+
+test "a sort leaves them out, and the links still speak of them" {
+  var player = first_case()
+  player.press_on("S1 F1", "d")
+  _ = player.press("s\x1b[H")
+  expect player.listed()[..3] == ["F2", "F3", "C1"]
+  expect player.title() == "Records · by time · 31 of 33 · 2 put away"
+  player.move_to("C1")
+  expect player.press("").contains("Mara        ← not ready until 5 min after S1 at 05:08")
+}
+
+test "the tip-off leaves them out" {
+  var player = first_case()
+  player.press_on("C13", "d")
+  _ = player.press("t")
+  expect player.listed() == ["C6", "C11", "C14"]
+  expect player.title() == "Fryer 1 · 3 of 33 · 1 put away"
+}
+
+test "d is a letter in an open search, and does nothing when nothing is listed" {
+  var player = first_case()
+  player.press_on("S2", "d")
+  _ = player.press("/badged")
+  expect player.listed() == ["S1", "S3"] and player.title().ends_with("2 of 33 · 1 put away")
+  before = player.press("\r/zz\r")
+  expect player.press("d") == before and player.listed() == []
+  expect player.title().ends_with("0 of 33 · 1 put away")
+}
+
+test "going back finds the record that it left, though one above it has gone" {
+  var player = first_case()
+  player.press_on("C12", "2")
+  expect player.listed() == ["C5", "C12"] and player.cursor() == "C5"
+  _ = player.press("d" + escape)
+  expect player.cursor() == "C12" and player.title() == "Records · 32 of 33 · 1 put away"
+  player.press_on("C4", down)
+  expect player.cursor() == "C6"
+}
+
+test "if that record has gone too, it finds the next, or else the last" {
+  var player = first_case()
+  player.press_on("C12", "2dd" + escape)
+  expect player.cursor() == "C13"
+  _ = player.press(end + "/R5\rd" + escape)
+  expect player.cursor() == "R4"
+}
+
+test "records stay away through the board and the office, but not into the next case" {
+  var player = first_case()
+  _ = player.press("dbb")
+  player.press_on("C6 C11", " ")
+  expect player.press("a").contains("╭ The back office")
+  _ = player.press(escape + "\x1b[H")
+  expect player.cursor() == "C2" and player.title() == "Records · 32 of 33 · 1 put away"
+  _ = player.press("d")
+  expect player.title() == "Records · 31 of 33 · 2 put away"
+  _ = player.press("b")
+  player.choose("C11")
+  screen = player.press("\ry")
+  expect screen.contains("The false entry is C11. You were right.") and screen.contains("★★★★★")
+  _ = player.press("\r\r")
+  expect player.title() == "Records · 36 of 36"
+}
+
+test "a pin that's put away is still on the board, in the proof and in the office" {
+  var player = first_case(), untidy = first_case()
+  player.press_on("C6 C11", " d")
+  untidy.press_on("C6 C11", " ")
+  expect player.press("").contains("Pinned: C6 C11")
+  for keys in ["b", "a", "v", down + "\r", "y"] { expect player.press(keys) == untidy.press(keys) }
+  expect player.game.audit.is_closed()
+}
+
+test "x brings every record back, and the cursor stays on its own" {
+  var player = first_case()
+  _ = player.press("dd" + right + "x")
+  expect player.title() == "Records · 33 of 33" and player.cursor() == "C3"
+  expect player.press("d".repeat(34)).contains("Press x to show them all")
+  expect player.title() == "Records · 0 of 33 · 33 put away"
+  _ = player.press("x")
+  expect player.title() == "Records · 33 of 33" and player.cursor() == "C1"
+}
+
+test "a nudge brings back the record that it shows, and no other" {
+  var player = first_case()
+  player.press_on(each("C1 C6", "C1 C6 C11"), "d")
+  expect player.press("n").contains("C11 is part of a proof") and player.cursor() == "C11"
+  expect player.title() == "Records · 31 of 33 · 2 put away"
+}
