@@ -88,6 +88,7 @@ pub fn App.nudge(edit self) {
     @browser.go_to(@audit.dealt.file, at)
     @notice = "{records.reference(@audit.dealt.file, at)} is part of a proof. It's marked with a !"
   } else {
+    @browser.bring_back(@audit.dealt.file, @audit.hinted)
     @notice = "The records marked with a ! are a whole proof. Pin just those."
   }
 }

@@ -125,6 +125,13 @@ pub fn Browser.put_away(edit self, file: [Record]) {
   @select_from(file, at)
 }
 
+// Undoes putting these away. The cursor stays on its record.
+pub fn Browser.bring_back(edit self, file: [Record], wanted: [Size]) {
+  before = @selected(file)
+  @away.retain(at => not wanted.has(at))
+  @select(file, before)
+}
+
 // The cursor stays on its record if that's still listed.
 pub fn Browser.refilter(edit self, file: [Record], take filter: Filter) {
   before = @selected(file)
@@ -148,7 +155,7 @@ pub fn Browser.follow(edit self, file: [Record], link: Link) {
 // back if it was put away.
 pub fn Browser.go_to(edit self, file: [Record], at: Size) {
   @leave_bookmark(file)
-  @away.retain(other => other != at)
+  @bring_back(file, [at])
   @place = Place {}
   @select(file, at)
 }

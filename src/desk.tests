@@ -152,3 +152,14 @@ test "a nudge brings back the record that it shows, and no other" {
   expect player.press("n").contains("C11 is part of a proof") and player.cursor() == "C11"
   expect player.title() == "Records · 31 of 33 · 2 put away"
 }
+
+test "a nudge that says to pin the marked records brings those back" {
+  var player = first_case()
+  _ = player.press("dndnd")
+  player.move_to("C13")
+  expect player.title() == "Records · 30 of 33 · 3 put away"
+  screen = player.press("n")
+  expect screen.contains("are a whole proof") and screen.contains("★★★☆☆")
+  expect screen.contains("!C6 ") and screen.contains("!C11 ") and player.cursor() == "C13"
+  expect player.title() == "Records · 32 of 33 · 1 put away"
+}
