@@ -12,9 +12,12 @@ import ./records { Ledger, Record }
 // A record names four things at most, and a time.
 const link_keys: [Char; 5] = ['1', '2', '3', '4', '5']
 
+// A panel's title has a corner and a space on each side.
+const title_margin = 4
+
 pub fn show(edit app: App) {
   ledger_tabs(app.browser.place.filter.ledger)
-  record_list(edit app)
+  ui.with_size((columns, _) => record_list(edit app, columns))
   link_panel(app)
   if app.notice.is_empty() { pin_summary(app) } else { look.notice(app.notice) }
   if app.is_searching { return search_box(edit app) }
@@ -42,10 +45,10 @@ fn ledger_tabs(current: Ledger?) {
   }))
 }
 
-fn record_list(edit app: App) {
+fn record_list(edit app: App, columns: Size) {
   file = app.audit.dealt.file
   rows = app.browser.rows(file)
-  ui.panel("{list_title(app)} · {counts(app, rows.size)}", height: :fill, () => {
+  ui.panel(list_title(app, rows.size, columns - title_margin), height: :fill, () => {
     if rows.is_empty() {
       way_out = if app.is_searching { "Esc to go back" } else { "x to show them all" }
       return ui.label(" No records match. Press {way_out}.", style: look.muted)
@@ -62,20 +65,29 @@ fn record_list(edit app: App) {
   })
 }
 
-// Names the last few links that were followed, and the other filters.
-fn list_title(app: App) -> Text {
+// Names the last few links that were followed and the other filters, and counts the records.
+fn list_title(app: App, listed: Size, room: Int) -> Text {
   filter = app.browser.place.filter
   var steps = app.browser.trail.last_items(2).filter_map(earlier => earlier.filter.link?.title())
   steps.push(filter.link?.title() else "Records")
-  var title = steps.join(" › ")
-  if not filter.search.is_blank() { title += " · with “{filter.search}”" }
-  if filter.is_by_time { title += " · by time" }
-  title
+  order = if filter.is_by_time { " · by time" } else { "" }
+  var ending = "{order} · {listed} of {app.audit.dealt.file.size}"
+  if app.browser.away.is_empty() { return title_of(steps, filter.search, ending) }
+
+  // The oldest links give way to this count, and then the end of the search does.
+  ending += " · {app.browser.away.size} put away"
+  while steps.size > 1 and tui.display_width(title_of(steps, filter.search, ending)) > room {
+    _ = steps.remove(0)
+  }
+
+  excess = tui.display_width(title_of(steps, filter.search, ending)) - room
+  search_room = max(tui.display_width(filter.search) - excess, 1)
+  title_of(steps, tui.truncate(filter.search, search_room), ending)
 }
 
-fn counts(app: App, listed: Size) -> Text {
-  of_all = "{listed} of {app.audit.dealt.file.size}"
-  if app.browser.away.is_empty() { of_all } else { "{of_all} · {app.browser.away.size} put away" }
+fn title_of(steps: [Text], search: Str, ending: Str) -> Text {
+  words = if search.is_blank() { "" } else { " · with “{search}”" }
+  "{steps.join(" › ")}{words}{ending}"
 }
 
 fn link_panel(app: App) {

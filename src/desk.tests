@@ -11,7 +11,9 @@ fn Player.list_lines(edit self) -> List<Text> {
   lines[2..last].map(line => "{line}")
 }
 
-fn Player.title(edit self) -> Text { @list_lines()[0].trim_prefix("╭ ").cut_text(" ─").0 }
+fn Player.title(edit self) -> Text {
+  @list_lines()[0].trim_prefix("╭ ").cut_text(" ─").0.trim_suffix(" ╮")
+}
 
 fn reference_on(row: Str) -> Text {
   row.replace("│", " ").replace("●", " ").replace("!", " ").words().first() else ""
@@ -162,4 +164,30 @@ test "a nudge that says to pin the marked records brings those back" {
   expect screen.contains("are a whole proof") and screen.contains("★★★☆☆")
   expect screen.contains("!C6 ") and screen.contains("!C11 ") and player.cursor() == "C13"
   expect player.title() == "Records · 32 of 33 · 1 put away"
+}
+
+// Puts ten records away, and then follows two links to times, which have the longest titles.
+fn far_along_a_trail(columns: Int) -> Player {
+  var player = Player.on_tour(3, 1, (columns, 24))
+  _ = player.press("d".repeat(10))
+  player.press_on("S1", "2")
+  _ = player.press("2s")
+  player
+}
+
+test "a long title drops its oldest links, and then the end of its search, but not its counts" {
+  var player = far_along_a_trail(80)
+  expect player.title() == "Near 05:08 › Near 05:03 · by time · 3 of 33 · 10 put away"
+  _ = player.press("/zz")
+  expect player.title() == "Near 05:03 › Records · with “zz” · by time · 0 of 33 · 10 put away"
+  _ = player.press("z".repeat(23))
+  expect player.title() == "Records · with “{"z".repeat(25)}” · by time · 0 of 33 · 10 put away"
+  _ = player.press(each("z", "z".repeat(99), "界界"))
+  expect player.title() == "Records · with “{"z".repeat(24)}…” · by time · 0 of 33 · 10 put away"
+}
+
+test "a wider screen has the whole title" {
+  var player = far_along_a_trail(120)
+  _ = player.press("/zz")
+  expect player.title().starts_with("Near 05:08 › Near 05:03 › Records · with “zz”")
 }
