@@ -16,7 +16,11 @@ const link_keys: [Char; 5] = ['1', '2', '3', '4', '5']
 const title_margin = 4
 
 pub fn show(edit app: App) {
-  ledger_tabs(app.browser.place.filter.ledger)
+  ui.row(() => {
+    ledger_tabs(app.browser.place.filter.ledger)
+    if not app.is_searching { put_away_key() }
+  })
+
   ui.with_size((columns, _) => record_list(edit app, columns))
   link_panel(app)
   if app.notice.is_empty() { pin_summary(app) } else { look.notice(app.notice) }
@@ -43,6 +47,14 @@ fn ledger_tabs(current: Ledger?) {
     title = tab?.title else "All"
     run(if tab == current { " [{title}]" } else { "  {title} " }, style)
   }))
+}
+
+// This is offered beside the tabs, since the rows at the bottom have no room at 80 columns.
+fn put_away_key() {
+  ui.row(width: :fill, () => {
+    ui.spacer()
+    look.key_row([("d", "put away")])
+  })
 }
 
 fn record_list(edit app: App, columns: Size) {

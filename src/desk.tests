@@ -191,3 +191,25 @@ test "a wider screen has the whole title" {
   _ = player.press("/zz")
   expect player.title().starts_with("Near 05:08 › Near 05:03 › Records · with “zz”")
 }
+
+test "the records offer d, before and after a proof, and the page of keys tells of it" {
+  var player = first_case()
+  for is_proved in [false, true] {
+    if is_proved {
+      player.press_on("C6 C11", " ")
+      _ = player.press("a" + escape)
+    }
+
+    screen = player.press("")
+    expect screen.contains("Receipts") and screen.contains(" d put away")
+    keys = player.press("?")
+    expect keys.contains("d       Put away the record") and keys.contains("those that are put away")
+    expect keys.contains("a or b brings you back") and not keys.contains("…")
+    _ = player.press(escape)
+  }
+}
+
+test "on a narrow screen, that offer gives way to the ledgers' names" {
+  var player = Player.on_tour(3, 1, (64, 24))
+  expect player.press("").contains("Freezers   Receipts")
+}

@@ -88,10 +88,10 @@ const key_guide: List<(Text, Text)> = [
   ("s", "Sort by time, or by ledger again"),
   ("1-5", "Follow a link to a person, a thing or a time"),
   ("Esc", "Go back"),
-  ("x", "Show all the records again"),
+  ("d", "Put away the record under the cursor. It's free, and a pin stays"),
+  ("x", "Show all the records again, even those that are put away"),
   ("t", "Follow the tip-off"),
-  ("h", "Read the handbook"),
-  ("q", "Quit"),
+  ("h, q", "Read the handbook, or quit"),
 ]
 
 const proving_keys: List<(Text, Text)> = [

@@ -427,7 +427,7 @@ fn typed_keys_on(screen: Str) -> List<Text> {
 test "the screen offers no key that an open search would take as text" (choices: List<u8>) {
   set_time_limit(120s)
   var player = Player.new()
-  expect Set.of(typed_keys_on(player.press(""))).has_all(Set.of(["1", "t", "n", "b"]))
+  expect Set.of(typed_keys_on(player.press(""))).has_all(Set.of(["1", "t", "n", "b", "d"]))
   for key in ["/"] + choices.map(choice => game_keys[choice % game_keys.size]) {
     screen = player.press(key)
     if player.game.is_searching { expect typed_keys_on(screen) == [] }
@@ -441,6 +441,10 @@ test "no page of a case has words cut off at 80 by 24" (seed: u32) {
   number = 1 + seed % cases.last_case
   var player = Player { game: App.new(seed, number), session: ui.Session.new((80, 24)) }
   for keys in ["", "h", "?", escape, "\r", "a", "t", "1", "s", "/", "zz", escape, "x\x1b[H"] {
+    player.check_nothing_is_cut(keys)
+  }
+
+  for keys in ["d".repeat(10), "t", "1", "1", "s", "/", "zz", escape, "x\x1b[H"] {
     player.check_nothing_is_cut(keys)
   }
 
