@@ -1,3 +1,5 @@
+import random
+import ./browser { Browser }
 import ./view { Player, down, escape, left, right, up }
 
 const end = "\x1b[F"
@@ -212,4 +214,118 @@ test "the records offer d, before and after a proof, and the page of keys tells 
 test "on a narrow screen, that offer gives way to the ledgers' names" {
   var player = Player.on_tour(3, 1, (64, 24))
   expect player.press("").contains("Freezers   Receipts")
+}
+
+// The whole of a first or second case is in view at this size.
+const tall = (80, 60)
+
+// The same list, as it's shown to someone who has put nothing away.
+fn Player.untidy(self) -> Player {
+  var game = App { ..@game, browser: Browser.new() }
+  game.browser.refilter(game.audit.dealt.file, @game.browser.place.filter)
+  Player { game, session: ui.Session.new(tall) }
+}
+
+// The ticket's rule for the cursor: on this record, or else the next that's listed, or else the
+// last.
+fn model_cursor(whole: [Text], away: [Text], left_on: Str) -> Text {
+  listed = whole.filter(name => not away.has(name))
+  if left_on == "" { return listed.first() else "" }
+
+  onward = whole[whole.find_where(name => name == left_on) else panic("it was in this list")..]
+  onward.first_where(name => listed.has(name)) else (listed.last() else "")
+}
+
+test "whatever the keys, a list lacks just what's put away, and the cursor is the model's" (
+  seed: u32,
+) {
+  set_time_limit(120s)
+  var player = Player.on_tour(seed, 1 + seed % 2, tall), rng = random.new(seed)
+  var away = List<Text>(), left_on = List<Text>()
+  keys: List<Text> = [
+    "d",
+    "d",
+    "d",
+    "d",
+    escape,
+    escape,
+    up,
+    down,
+    end,
+    left,
+    right,
+    "s",
+    "1",
+    "2",
+    "t",
+    "/by\r",
+    "bb",
+  ]
+  for _ in 0..30 {
+    key = if rng.below(40) == 0 { "x" } else { keys[rng.below(keys.size)] }
+    before = player.cursor()
+    _ = player.press(key)
+    if key == "d" and before != "" { away.push(before) }
+    if key == "x" { (away, left_on) = ([], []) }
+    if key == "t" or key == "/by\r" or (before != "" and (key == "1" or key == "2")) {
+      left_on.push(before)
+    }
+
+    var untidy = player.untidy()
+    whole = untidy.listed()
+    listed = whole.filter(name => not away.has(name))
+    expect player.listed() == listed
+    counts = "{listed.size} of {player.game.audit.dealt.file.size}"
+    expect player.title()
+      .ends_with(if away.is_empty() { counts } else { "{counts} · {away.size} put away" })
+    if key == "d" { expect player.cursor() == model_cursor(whole, away, before) }
+    if key == escape and left_on.pop() is some(name) {
+      expect player.cursor() == model_cursor(whole, away, name)
+    }
+  }
+}
+
+// The lines of the screen other than the list's.
+fn Player.surroundings(edit self) -> List<Text> {
+  lines = @press("").lines().map(line => "{line}")
+  lines[..2] + lines[2 + @list_lines().size..]
+}
+
+test "guilty or innocent, a record goes the same way, and the rest of the screen is as it was" {
+  set_time_limit(120s)
+  (seed, number) = each((3, 1), (11, 2))
+  var untidy = Player.on_tour(u32(seed), number, tall)
+  game = copy untidy.game
+  rows = untidy.list_lines()[1..=game.audit.dealt.file.size]
+  for at in 0..rows.size {
+    var player = Player { game, session: ui.Session.new(tall) }
+    player.game.browser.move_to(at)
+    _ = player.press("d")
+    expect player.title() == "Records · {rows.size - 1} of {rows.size} · 1 put away"
+    expect player.list_lines()[1..rows.size] == rows[..at] + rows[at + 1..]
+
+    untidy.game.browser.move_to(if at + 1 < rows.size { at + 1 } else { at - 1 })
+    expect player.surroundings() == untidy.surroundings()
+  }
+}
+
+test "with every record put away, accusing and nudging go as they would have" (
+  seed: u32,
+  extra_pins: List<u8>,
+  is_solved: Bool,
+) {
+  set_time_limit(120s)
+  var untidy = Player.on_tour(seed, 1 + seed % 3)
+  dealt = copy untidy.game.audit.dealt
+  for at in dealt.solution[if is_solved { 0 } else { 1 }..] { untidy.game.audit.toggle_pin(at) }
+  for pin in extra_pins.first_items(2) { untidy.game.audit.toggle_pin(pin % dealt.file.size) }
+
+  var player = Player { game: untidy.game, session: ui.Session.new((80, 24)) }
+  _ = player.press("d".repeat(dealt.file.size))
+  expect player.listed() == []
+  for key in ["", "a", "n"] {
+    _ = player.press(key)
+    _ = untidy.press(key)
+    expect App { ..player.game, browser: untidy.game.browser } == untidy.game
+  }
 }
