@@ -33,6 +33,7 @@ pub data App {
 
 pub fn App.new(seed: u32, number: CaseNumber) -> App {
   claim result.number == number and result.audit.dealt.number == number
+  claim result.browser.away.is_empty()
 
   App { seed, number, audit: Audit.new(cases.deal(seed, number)) }
 }
@@ -79,10 +80,23 @@ pub fn App.name(edit self, suspect: Size) {
 
 pub fn App.follow_tip(edit self) { @browser.follow(@audit.dealt.file, :thing(@audit.dealt.tip)) }
 
-pub fn App.put_away(edit self) { @browser.put_away(@audit.dealt.file) }
+pub fn App.put_away(edit self) {
+  // It's free, and leaves the pins and the file, which are all that an accusation is judged on.
+  claim self == App { ..old self, browser: @browser }
+
+  // It goes the same way whichever entry is false.
+  claim browser.puts_away(@audit.dealt.file, old @browser, @browser)
+
+  @browser.put_away(@audit.dealt.file)
+}
 
 pub fn App.nudge(edit self) {
   claim @audit.pins == old @audit.pins
+
+  // A star is never paid for a record that can't be seen.
+  claim every at in @audit.hinted {
+    (old @audit.hinted).has(at) or @browser.selected(@audit.dealt.file) == at
+  }
 
   if @audit.nudge() is some(at) {
     @browser.go_to(@audit.dealt.file, at)

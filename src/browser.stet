@@ -87,6 +87,8 @@ fn Filter.rank(self, record: Record) -> Int {
 
 // The positions in `file` of the records that it admits, in order, even those that are put away.
 fn Filter.matches(self, file: [Record]) -> List<Size> {
+  claim result.all_distinct(at => at)
+
   admitted = List.filled_by(file.size, at => Size(at)).filter(at => @admits(file, at))
   admitted.sorted_by(at => @rank(file[at]))
 }
@@ -95,6 +97,10 @@ fn Filter.matches(self, file: [Record]) -> List<Size> {
 pub fn Browser.rows(self, file: [Record]) -> List<Size> {
   claim if @place.filter == Filter {} {
     every at in 0..file.size { result.has(at) != @away.has(at) }
+  }
+
+  claim every at in 0..file.size {
+    result.has(at) == (@place.filter.admits(file, at) and not @away.has(at))
   }
 
   @place.filter.matches(file).filter(at => not @away.has(at))
@@ -118,15 +124,56 @@ fn Browser.select_from(edit self, file: [Record], record: Size) {
   @place.row = if 0 < row == @rows(file).size { row - 1 } else { row }
 }
 
+// Whichever record is under the cursor goes, and the others keep their order. The cursor keeps its
+// row, unless that was the last. This knows only what the player can see, and not the case's
+// answer.
+pub spec fn puts_away(file: [Record], before: Browser, after: Browser) -> Bool {
+  rows = before.rows(file)
+  gone = rows.get(before.place.row) else return after == before
+  after.away == before.away + [gone]
+    and after.rows(file) == rows.filter(at => at != gone)
+    and after.place.row == max(min(before.place.row, rows.size - 2), 0)
+    and after.place.filter == before.place.filter
+    and after.trail == before.trail
+}
+
 // Takes the record under the cursor out of every list.
 pub fn Browser.put_away(edit self, file: [Record]) {
+  claim puts_away(file, old self, self)
+
   at = @selected(file) else return
   @away.push(at)
   @select_from(file, at)
+  proof one_more_goes(@place.filter.matches(file), old @away, at)
+  proof the_gap_is_its_row(@place.filter.matches(file), old @away, at, old @place.row)
+}
+
+proof fn one_more_goes(matches: [Size], away: [Size], gone: Size) {
+  claim matches.filter(at => not (away + [gone]).has(at))
+    == matches.filter(at => not away.has(at)).filter(at => at != gone)
+
+  if matches.size > 0 { one_more_goes(matches[..matches.size - 1], away, gone) }
+}
+
+proof fn the_gap_is_its_row(matches: [Size], away: [Size], gone: Size, row: Size) {
+  require matches.all_distinct(at => at)
+  require matches.filter(at => not away.has(at)).get(row) == gone
+  claim matches.find(gone) is some(found)
+    and matches[..found].count(at => not (away + [gone]).has(at)) == row
+  claim matches.filter(at => not (away + [gone]).has(at)).size
+    == matches.filter(at => not away.has(at)).size - 1
+
+  front = matches[..matches.size - 1]
+  one_more_goes(front, away, gone)
+  if matches[matches.size - 1] != gone { the_gap_is_its_row(front, away, gone, row) }
 }
 
 // Undoes putting these away. The cursor stays on its record.
 pub fn Browser.bring_back(edit self, file: [Record], wanted: [Size]) {
+  claim every at: Size {
+    @away.has(at) == ((old @away).has(at) and not wanted.has(at))
+  }
+
   before = @selected(file)
   @away.retain(at => not wanted.has(at))
   @select(file, before)
@@ -134,6 +181,8 @@ pub fn Browser.bring_back(edit self, file: [Record], wanted: [Size]) {
 
 // The cursor stays on its record if that's still listed.
 pub fn Browser.refilter(edit self, file: [Record], take filter: Filter) {
+  claim @away == old @away
+
   before = @selected(file)
   @place.filter = filter
   @select(file, before)
@@ -145,6 +194,8 @@ fn Browser.leave_bookmark(edit self, file: [Record]) {
 
 // Lists all that the link reaches, with the cursor on the first record but the one that it was on.
 pub fn Browser.follow(edit self, file: [Record], link: Link) {
+  claim @away == old @away
+
   before = @selected(file)
   @leave_bookmark(file)
   @place = Place { filter: Filter { link } }
@@ -154,6 +205,8 @@ pub fn Browser.follow(edit self, file: [Record], link: Link) {
 // Drops the filters, and puts the cursor on the record at this position in the file, which comes
 // back if it was put away.
 pub fn Browser.go_to(edit self, file: [Record], at: Size) {
+  claim if at < file.size { @selected(file) == at }
+
   @leave_bookmark(file)
   @bring_back(file, [at])
   @place = Place {}
@@ -162,12 +215,16 @@ pub fn Browser.go_to(edit self, file: [Record], at: Size) {
 
 // A search covers the whole ledger, whatever link was being followed.
 pub fn Browser.begin_search(edit self, file: [Record]) {
+  claim @away == old @away
+
   @leave_bookmark(file)
   @refilter(file, Filter { ..@place.filter, link: none, search: "" })
 }
 
 // Goes back to where the last link was followed from, or the last search began.
 pub fn Browser.back(edit self, file: [Record]) {
+  claim @away == old @away
+
   bookmark = @trail.pop() else return
   @place = Place { filter: bookmark.filter }
   if bookmark.selected is some(at) { @select_from(file, at) }
