@@ -148,6 +148,7 @@ pub fn Browser.put_away(edit self, file: [Record]) {
   proof the_gap_is_its_row(@place.filter.matches(file), old @away, at, old @place.row)
 }
 
+// Putting one more away takes just that one out of the list.
 proof fn one_more_goes(matches: [Size], away: [Size], gone: Size) {
   claim matches.filter(at => not (away + [gone]).has(at))
     == matches.filter(at => not away.has(at)).filter(at => at != gone)
@@ -155,6 +156,7 @@ proof fn one_more_goes(matches: [Size], away: [Size], gone: Size) {
   if matches.size > 0 { one_more_goes(matches[..matches.size - 1], away, gone) }
 }
 
+// It leaves the list one shorter, with as many records above the gap as were above it.
 proof fn the_gap_is_its_row(matches: [Size], away: [Size], gone: Size, row: Size) {
   require matches.all_distinct(at => at)
   require matches.filter(at => not away.has(at)).get(row) == gone

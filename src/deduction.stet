@@ -93,6 +93,8 @@ proof fn a_look_halves_the_chain(dealt: Case, links: [Int], lie: Int, place: Int
   claim is_lie_by(dealt.file, links, place, dealt.true_times[links[place]]) == (lie <= place)
 
   stages_rise(dealt.file, links)
+
+  // The false entry is on the chain just once, so every other link is true.
   prove every other in 0..links.size { other == lie or links[other] != dealt.forged }
   if place < lie {
     true_links_hold(dealt, links[..place + 1], 0)
