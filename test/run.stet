@@ -32,6 +32,13 @@ fn main() {
     wait_for(terminal, edit screen, ["takes {number + 1} records"])
     terminal.add("\r".bytes)
     wait_for(terminal, edit screen, ["passed as cold"])
+
+    // The last case is the largest. Its nudges have to bring their records back.
+    if number == 6 {
+      terminal.add("d".repeat(99).bytes)
+      wait_for(terminal, edit screen, ["Records · 0 of "])
+    }
+
     terminal.add("{"n ".repeat(number + 1)}a".bytes)
 
     // A proof that has just one suspect skips the office.
