@@ -26,3 +26,38 @@ These follow README.md or NOTES.md, so they aren't bugs, but each could hurt a p
 3. **`q` quits at once, and nothing is saved.** It's next to `a`, and one slip loses the pins, what's put
    away and the earlier cases' stars. Coming back also gives five stars and two fresh looks at the same
    case, so "never more than two looks in a case" holds only within one run.
+
+## 2027-01-08, at e25507d, a second look: no bug found
+
+This looked where the review above didn't, with the built program on a terminal.
+- Played 3,000 more cases (tours 2000 to 2499) by nudges, and counted their lies. No two were alike, and
+  a separate model found each shortest proof as long as promised.
+- Took the 90 of those with the most relevant records, up to 13, and pinned every one. All were accepted.
+  The office kept the chosen suspect in view through looks, resizes, the handbook and the records. At 80
+  by 24 the arrows reached every row of it, and every sum and pin on the closing page.
+- Pinned the whole file in 12 cases, and emptied the board by keys, clicks and the wheel. Space always
+  took the highlighted pin.
+- Typed 360 rows into the search a letter at a time, and none ever left the list. An open search kept its
+  letters after Tab, clicks, the wheel and a resize to 1 by 1. The put-away count stayed in view beside
+  long searches of wide, combining, control and invalid characters.
+- Tried NO_COLOR, `TERM=dumb`, `LANG=C`, pipes in and out, SIGHUP, SIGINT, SIGQUIT and closing the terminal.
+- Tried NOTES.md's chain that passes a written time. In tour 2000, case 1, C6, C10 and C11 are accepted,
+  though C11 has no broken sum. That only adds a suspect.
+
+### For the owner to decide
+No rule forbids these, but each could hurt a player. The three above are still open.
+
+4. **One Enter too many loses the verdict, or the report.** In tour 3, case 1, answer the naming question
+   with `y` and Enter, as at a shell's prompt. Case 2's briefing appears, and the closing page, with the
+   false entry and the truth, can't be seen again in that run. Likewise two Enters on case 6's closing
+   page pass over the report and start the next tour, and the six results are gone.
+5. **The same refusal is charged again.** In tour 3, case 1, pin C1 and C2 and press `a` three times, as a
+   held key would. Five stars become two, though the pins and the refusal never change.
+6. **The last two cases nearly always tell the same lie.** It was a wrong thing in 426 of 500 fifth cases
+   and 482 of 500 sixth cases, so most tours end on the same confession twice. No sixth case had a wrong
+   signer, and none after the third had a time that was too late. In the sixth, the second suspect of the
+   nudges' proof was the false entry 272 times. The first three cases mix all four lies.
+7. **The records marked with a `!` can be hard to find.** In tour 3, case 1, take both nudges, choose the
+   Staff ledger and press `n`. It says to pin the marked records, and lists neither. A search for "!" says
+   "No records match" in any ledger, since a search doesn't see a row's `!`, `●` or `✓`. So a checklist
+   row that's pasted in from the screen doesn't find itself either.
