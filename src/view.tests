@@ -460,3 +460,16 @@ test "no page of a case has words cut off at 80 by 24" (seed: u32) {
   for keys in ["\x1b[F", "\r"] { player.check_nothing_is_cut(keys) }
   expect player.game.results.size == 1
 }
+
+const quit_question = "Quit? Nothing is saved."
+
+test "a slip onto q only asks, and y quits" {
+  var player = Player.on_tour(3, 1)
+  before = player.press(" ")
+  expect player.press("q").contains(quit_question) and not player.session.has_quit()
+  expect player.press("n") == before and player.game.audit.hinted == []
+  expect before.contains("Pinned: C1 ") and before.contains("★★★★★")
+  expect player.press("qqq").contains(quit_question) and not player.session.has_quit()
+  _ = player.press("y")
+  expect player.session.has_quit()
+}
