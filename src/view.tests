@@ -473,3 +473,59 @@ test "a slip onto q only asks, and y quits" {
   _ = player.press("y")
   expect player.session.has_quit()
 }
+
+// The game at each page of a tour's last case, bare and under each leaflet. Also in an open search,
+// and at the naming question.
+pub fn every_screen() -> List<App> {
+  var player = Player { game: App.new(11, 6), session: ui.Session.new((80, 24)) }
+  var games = List<App>()
+  for keys in ["", "\r d", "/", escape + "bc", "b" + "n ".repeat(7) + "a", escape, "b\r", "y"] {
+    _ = player.press(keys)
+    player.game.notice.clear()
+    games.push(player.game)
+  }
+
+  player.game.move_on()
+  games.push(player.game)
+  for game in games.filter(each => not each.is_searching and not each.is_confirming) {
+    games += [App { ..game, leaflet: :handbook }, App { ..game, leaflet: :keys }]
+  }
+
+  games
+}
+
+// All that can be typed, apart from what's for the terminal, and a y that's pasted.
+pub fn every_key() -> List<Text> {
+  typed = List.filled_by(95, at => "{Char(u8(' ' + at))}")
+  others: List<Text> = ["\x7f", "\x1b[H", "\x1b[5~", "\x1b[6~", "\x1b[Z", "\x1b[200~y\x1b[201~"]
+  Set.of(typed + game_keys + others).keys()
+}
+
+pub fn Player.at(take game: App) -> Player { Player { game, session: ui.Session.new((80, 24)) } }
+
+test "no key quits from any screen, however often it's repeated" {
+  set_time_limit(120s)
+  for game in every_screen() {
+    for key in every_key() {
+      var player = Player.at(game)
+      _ = player.press(key.repeat(4))
+      expect not player.session.has_quit()
+    }
+  }
+}
+
+test "q asks wherever it's a key, y then quits, and any other key only withdraws the question" {
+  set_time_limit(120s)
+  for game in every_screen().filter(each => not each.is_searching and not each.is_confirming) {
+    var player = Player.at(game)
+    before = (player.press(down.repeat(15)), player.cursor_row(), copy player.game)
+    for key in every_key().filter(each => each != "y") {
+      expect player.press("q").contains(quit_question)
+      expect (player.press(key), player.cursor_row(), player.game) == before
+    }
+
+    expect not player.session.has_quit()
+    _ = player.press("qy")
+    expect player.session.has_quit() and player.game.case_to_resume() == game.case_to_resume()
+  }
+}
