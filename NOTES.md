@@ -20,6 +20,7 @@
 9. An accepted proof always closes the case, whichever suspect I name.
 10. Putting a record away is free, and never changes the answer to an accusation.
 11. Putting a record away tells me nothing about whether it matters to the case.
+12. Repeating a key never quits the game.
 
 ## Other rules that a player would notice
 - An "irrelevant" record is a pin that isn't on any chain of pins that breaks the handbook. So a second
@@ -58,6 +59,7 @@
   shows, and the top suspect is chosen first.
 - A suspect is named once, by Enter and then `y`. Any other key only withdraws the question, even `q`.
   Ctrl-C, Ctrl-Z and Ctrl-L withdraw it too, and still do their usual jobs.
+- The same three keys withdraw the question about quitting, and a click does nothing while it's asked.
 - A wrong name costs a star. The report counts the right names, but the rank follows the stars alone.
 - Once a proof is accepted, the pins are fixed and nudges are off, but the records can still be browsed.
 - A case stays open until a suspect is named, so quitting before then offers the same case again.

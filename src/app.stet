@@ -27,6 +27,8 @@ pub data App {
   suspect_row: Size = 0,
   // Whether the office is asking if the player means to name that one.
   is_confirming: Bool = false,
+  // Whether the game is asking if the player means to quit.
+  is_quitting: Bool = false,
   // The answer to the player's last key, if it needs one.
   notice: Text = "",
 }

@@ -10,17 +10,28 @@ with Env = FakeEnv.new(),
   Stdout, Console = FakeStdout.new(),
   Terminal = FakeTerminal.new()
 
-test "q quits, and the terminal is put back" {
-  // If the q were lost, the program would rightly keep running.
+test "q and then y quit, and the terminal is put back" {
+  // If a key were lost, the program would rightly keep running.
   run_as_written()
-  Stdin.after(2s, "q")
+  Stdin.after(2s, "qy")
   expect main() == 0 and Terminal.mode is :normal
   expect Stdout.out.contains("flawless")
 }
 
-test "Ctrl-C isn't a success" {
+test "after a slip onto q, the game goes on until y answers the question" {
   run_as_written()
-  Stdin.after(1s, "\x03")
+  Env.arguments = ["--seed", "3"]
+  Stdin.after(1s, "\r qn")
+  Stdin.after(2s, "qqq")
+  Stdin.after(3s, "y")
+  start = Clock.monotonic()
+  expect main() == 0 and Clock.monotonic() - start >= 3s
+  expect Stdout.out.contains("To carry on from case 1, run: checklist --seed 3 --case 1")
+}
+
+test "Ctrl-C isn't a success, and doesn't wait for an answer" {
+  run_as_written()
+  Stdin.after(1s, each("\x03", "q\x03"))
   expect main() == 130
 }
 
@@ -39,7 +50,7 @@ test "it says so if there's no terminal" {
 test "the options choose the case, and quitting says how to come back to it" {
   run_as_written()
   Env.arguments = ["--seed", "4294967295", "--case", "3"]
-  Stdin.after(1s, "q")
+  Stdin.after(1s, "qy")
   expect main() == 0 and Stdout.out.contains("Case 3 of 6")
   expect Stdout.out.contains("checklist --seed 4294967295 --case 3")
 }
@@ -47,7 +58,7 @@ test "the options choose the case, and quitting says how to come back to it" {
 test "after a case is closed, the one to come back to is the next" {
   run_as_written()
   Env.arguments = ["--seed", "5"]
-  Stdin.after(1s, "\rn n aq")
+  Stdin.after(1s, "\rn n aqy")
   expect main() == 0 and Stdout.out.contains("checklist --seed 5 --case 2")
 }
 
@@ -56,7 +67,7 @@ test "until an entry is named, the case to come back to is the same one" {
   run_as_written()
   Env.arguments = ["--seed", "11", "--case", "6"]
   Stdin.after(1s, "\r" + "n ".repeat(7) + "a")
-  Stdin.after(2s, each("q", "\x1bq", "\r\x03"))
+  Stdin.after(2s, each("qy", "\x1bqy", "\r\x03"))
   _ = main()
   expect Stdout.out.contains("The back office")
     and Stdout.out.contains("checklist --seed 11 --case 6")

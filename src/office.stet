@@ -1,7 +1,7 @@
 // The back office, where the player works out which entry of their proof is the false one. Nothing
 // here may depend on which that is.
 import extra/term_ui as ui
-import extra/tui { Event, Run, Style }
+import extra/tui { Run, Style }
 import ./app { App }
 import ./audit { Audit }
 import ./board
@@ -96,16 +96,11 @@ fn highlighted(row: [Run]) -> List<Run> {
   row.map(part => run(part.text, Style { ..part.style, reverse: true }))
 }
 
-// Takes the next key, whatever it would otherwise do.
 fn question(edit app: App, chosen: Size, name: Str) {
   look.notice("Name {name} as the false entry? You only name once.")
   look.key_row([("y", "name {name}"), ("Any other key", "don't")])
-  ui.intercept_keys(event => {
+  look.take_answer(is_yes => {
     app.is_confirming = false
-    if event is :key(:char('y'), :plain) { app.name(chosen) }
-    not is_for_the_terminal(event)
+    if is_yes { app.name(chosen) }
   })
 }
-
-// These interrupt, suspend and redraw.
-fn is_for_the_terminal(event: Event) -> Bool { event is :key(:char('c' | 'z' | 'l'), :ctrl) }

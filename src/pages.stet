@@ -91,7 +91,7 @@ const key_guide: List<(Text, Text)> = [
   ("d", "Put away the record under the cursor. It's free, and a pin stays"),
   ("x", "Show all the records again, even those that are put away"),
   ("t", "Follow the tip-off"),
-  ("h, q", "Read the handbook, or quit"),
+  ("h, q", "Read the handbook, or quit, which y confirms. Nothing is saved"),
 ]
 
 const proving_keys: List<(Text, Text)> = [

@@ -19,7 +19,21 @@ pub fn show(edit app: App) {
   if app.leaflet is some(leaflet) { show_leaflet(edit app, leaflet) } else { show_page(edit app) }
   if ui.is_pressed(:char('h')) { toggle_leaflet(edit app, :handbook) }
   if ui.is_pressed(:char('?')) { toggle_leaflet(edit app, :keys) }
-  if ui.is_pressed(:char('q')) { ui.quit() }
+  if ui.is_pressed(:char('q')) { app.is_quitting = true }
+  if app.is_quitting { ask_to_quit(edit app) }
+}
+
+// This lies over the page, so that nothing there moves or scrolls.
+fn ask_to_quit(edit app: App) {
+  ui.dialog("quit", "", width: :fit, () => {
+    look.notice("Quit? Nothing is saved.")
+    look.key_row([("y", "quit"), ("Any other key", "don't")])
+  })
+
+  look.take_answer(is_yes => {
+    app.is_quitting = false
+    if is_yes { ui.quit() }
+  })
 }
 
 fn show_page(edit app: App) {

@@ -529,3 +529,13 @@ test "q asks wherever it's a key, y then quits, and any other key only withdraws
     expect player.session.has_quit() and player.game.case_to_resume() == game.case_to_resume()
   }
 }
+
+test "a click does nothing while it asks, and a redraw withdraws the question" {
+  var player = Player.on_tour(3, 1)
+  click = "\x1b[<0;10;6M\x1b[<0;10;6m"
+  before = player.press("")
+  expect player.press("q" + click).contains(quit_question)
+  expect player.press("\x0c") == before and player.cursor_row().contains("C1 ")
+  _ = player.press(click)
+  expect player.cursor_row().contains("C3 ")
+}
