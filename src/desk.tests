@@ -329,3 +329,20 @@ test "with every record put away, accusing and nudging go as they would have" (
     expect App { ..player.game, browser: untidy.game.browser } == untidy.game
   }
 }
+
+test "x, which an empty list advises, leaves records away, and u brings back one at a time" {
+  var player = first_case()
+  player.press_on("C1 C2 C3", "d")
+  empty = player.press("/zz\r")
+  expect empty.contains("No records match. Press x") and player.press("u") == empty
+  _ = player.press("x")
+  expect player.title() == "Records · 30 of 33 · 3 put away"
+  for name in ["C3", "C2", "C1"] {
+    _ = player.press("u")
+    expect player.listed()[0] == name and player.cursor() == name
+  }
+
+  whole = player.press("")
+  expect player.title() == "Records · 33 of 33" and whole.contains("★★★★★")
+  expect player.press("u") == whole and player.cursor() == "C1"
+}
