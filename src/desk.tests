@@ -247,6 +247,8 @@ test "whatever the keys, a list lacks just what's put away, and the cursor is th
     "d",
     "d",
     "d",
+    "u",
+    "u",
     escape,
     escape,
     up,
@@ -266,13 +268,18 @@ test "whatever the keys, a list lacks just what's put away, and the cursor is th
     before = player.cursor()
     _ = player.press(key)
     if key == "d" and before != "" { away.push(before) }
-    if key == "x" { (away, left_on) = ([], []) }
+    if key == "x" { left_on = [] }
     if key == "t" or key == "/by\r" or (before != "" and (key == "1" or key == "2")) {
       left_on.push(before)
     }
 
     var untidy = player.untidy()
     whole = untidy.listed()
+    if key == "u" {
+      returning = away.find_last_where(name => whole.has(name))
+      expect player.cursor() == if returning is some(at) { away.remove(at) } else { before }
+    }
+
     listed = whole.filter(name => not away.has(name))
     expect player.listed() == listed
     counts = "{listed.size} of {player.game.audit.dealt.file.size}"
@@ -281,6 +288,19 @@ test "whatever the keys, a list lacks just what's put away, and the cursor is th
     if key == "d" { expect player.cursor() == model_cursor(whole, away, before) }
     if key == escape and left_on.pop() is some(name) {
       expect player.cursor() == model_cursor(whole, away, name)
+    }
+  }
+}
+
+test "on any screen, only u or the next tour undoes putting an innocent record away" {
+  set_time_limit(120s)
+  for game in view.every_screen() {
+    is_browsing = game.page == :desk and game.leaflet is none and not game.is_searching
+    for key in view.every_key() {
+      var player = Player.at(game)
+      _ = player.press(key)
+      is_undone = (is_browsing and key == "u") or player.game.seed != game.seed
+      expect game.browser.away.all(at => player.game.browser.away.has(at)) != is_undone
     }
   }
 }

@@ -376,6 +376,7 @@ pub const game_keys: List<Text> = [
   "/",
   "s",
   "d",
+  "u",
   "x",
   "t",
   "n",
