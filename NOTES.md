@@ -1,10 +1,7 @@
 # Notes
 
 ## Open questions about the spec
-- How should a record that's put away come back? The ticket gives no way, and rule 6 needs one. `x` and
-  nudges aren't among the things that it says leave a record away, so `x` brings them all back, and a
-  nudge brings back what it shows. So clearing a filter with `x` also undoes all the putting away, which
-  Esc, the arrows and `s` don't. A key of its own would avoid that.
+None.
 
 ## Rules that must always hold
 1. Every case can be solved from the records and the handbook that I can see.
@@ -21,6 +18,8 @@
 10. Putting a record away is free, and never changes the answer to an accusation.
 11. Putting a record away tells me nothing about whether it matters to the case.
 12. Repeating a key never quits the game.
+13. `x` and enough presses of `u` always list the whole file. Bringing a record back is free, changes no
+    pin, and tells me nothing about whether it matters.
 
 ## Other rules that a player would notice
 - An "irrelevant" record is a pin that isn't on any chain of pins that breaks the handbook. So a second
@@ -42,7 +41,7 @@
   pinned, on the board and in the office. The link panel still speaks of the whole file.
 - The cursor then goes to the record below, or to the one above if it was last. Going back puts it on
   the record that it left, or else on the next that's listed, or else on the last.
-- A record stays away until `x`, a nudge that shows it, or the next case. A nudge that has nothing left
+- A record stays away until `u`, a nudge that shows it, or the next case. A nudge that has nothing left
   to give brings back the records marked with a `!`, since it says to pin those.
 - The list's title ends with how many are put away in the whole file, if any are. To leave room for that,
   a long title drops its oldest links, and then the end of its search.

@@ -92,6 +92,8 @@ pub fn App.put_away(edit self) {
   @browser.put_away(@audit.dealt.file)
 }
 
+pub fn App.bring_back_last(edit self) { @browser.bring_back_last(@audit.dealt.file) }
+
 pub fn App.nudge(edit self) {
   claim @audit.pins == old @audit.pins
 

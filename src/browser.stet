@@ -24,7 +24,8 @@ pub data Bookmark { filter: Filter, selected: Size? }
 pub type Browser {
   pub readonly place: Place = Place {},
   pub readonly trail: List<Bookmark> = [],
-  // The positions in the file of the records that are put away, which no filter lists.
+  // The positions in the file of the records that no filter lists, in the order that they were put
+  // away.
   pub readonly away: List<Size> = [],
 }
 
@@ -181,6 +182,19 @@ pub fn Browser.bring_back(edit self, file: [Record], wanted: [Size]) {
   @select(file, before)
 }
 
+// The records that would be listed if they weren't put away, in the order that they went.
+pub fn Browser.matches_away(self, file: [Record]) -> List<Size> {
+  matches = @place.filter.matches(file)
+  @away.filter(at => matches.has(at))
+}
+
+// Brings back the last of those, with the cursor on it.
+pub fn Browser.bring_back_last(edit self, file: [Record]) {
+  at = @matches_away(file).last() else return
+  @bring_back(file, [at])
+  @select(file, at)
+}
+
 // The cursor stays on its record if that's still listed.
 pub fn Browser.refilter(edit self, file: [Record], take filter: Filter) {
   claim @away == old @away
@@ -232,11 +246,11 @@ pub fn Browser.back(edit self, file: [Record]) {
   if bookmark.selected is some(at) { @select_from(file, at) }
 }
 
-pub fn Browser.show_all(edit self, file: [Record]) {
-  // So `rows` lists every record, and none is hidden for good.
-  claim @place.filter == Filter {} and @away.is_empty()
+// Forgets the way back, too.
+pub fn Browser.clear_filters(edit self, file: [Record]) {
+  claim @place.filter == Filter {} and @away == old @away
 
   before = @selected(file)
-  self = Browser.new()
+  self = Browser { away: @away }
   @select(file, before)
 }

@@ -78,6 +78,7 @@ test "the cursor stays on its record while that's listed" {
 
 test "every record can be listed again" (place: Place, trail: List<Bookmark>, away: List<Size>) {
   var browser = Browser { place, trail, away }
-  browser.show_all(file)
+  browser.clear_filters(file)
+  for _ in away { browser.bring_back_last(file) }
   expect browser.rows(file) == [0, 1, 2, 3, 4]
 }

@@ -18,7 +18,7 @@ const title_margin = 4
 pub fn show(edit app: App) {
   ui.row(() => {
     ledger_tabs(app.browser.place.filter.ledger)
-    if not app.is_searching { put_away_key() }
+    if not app.is_searching { put_away_keys() }
   })
 
   ui.with_size((columns, _) => record_list(edit app, columns))
@@ -49,11 +49,11 @@ fn ledger_tabs(current: Ledger?) {
   }))
 }
 
-// This is offered beside the tabs, since the rows at the bottom have no room at 80 columns.
-fn put_away_key() {
+// These are offered beside the tabs, since the rows at the bottom have no room at 80 columns.
+fn put_away_keys() {
   ui.row(width: :fill, () => {
     ui.spacer()
-    look.key_row([("d", "put away")])
+    look.key_row([("d", "put away"), ("u", "undo")])
   })
 }
 
@@ -62,7 +62,7 @@ fn record_list(edit app: App, columns: Size) {
   rows = app.browser.rows(file)
   ui.panel(list_title(app, rows.size, columns - title_margin), height: :fill, () => {
     if rows.is_empty() {
-      way_out = if app.is_searching { "Esc to go back" } else { "x to show them all" }
+      way_out = if app.is_searching { "Esc to go back" } else { "x to clear the filters" }
       return ui.label(" No records match. Press {way_out}.", style: look.muted)
     }
 
@@ -214,7 +214,8 @@ fn browsing_keys(edit app: App) {
   if ui.is_pressed(:left) or ui.is_pressed(:tab, mods: :shift) { turn_tab(edit app, -1) }
   if ui.is_pressed(:char('t')) { app.follow_tip() }
   if ui.is_pressed(:char('d')) { app.put_away() }
-  if ui.is_pressed(:char('x')) { app.browser.show_all(file) }
+  if ui.is_pressed(:char('u')) { app.bring_back_last() }
+  if ui.is_pressed(:char('x')) { app.browser.clear_filters(file) }
   if look.is_back_pressed() { app.browser.back(file) }
   if ui.is_pressed(:char('/')) {
     app.is_searching = true

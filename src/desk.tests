@@ -29,7 +29,7 @@ fn Player.listed(edit self) -> List<Text> {
 
 fn Player.cursor(edit self) -> Text { reference_on(@cursor_row()) }
 
-// Moves within the list. Unlike `pin`, this doesn't press x, which would bring every record back.
+// Moves within the list. Unlike `pin`, this doesn't press x, which would clear the filters.
 fn Player.move_to(edit self, name: Str) {
   _ = @press("\x1b[H")
   for _ in 0..@game.audit.dealt.file.size {
@@ -140,13 +140,13 @@ test "a pin that's put away is still on the board, in the proof and in the offic
   expect player.game.audit.is_closed()
 }
 
-test "x brings every record back, and the cursor stays on its own" {
+test "x keeps the cursor on its record, and u can then bring back the whole file" {
   var player = first_case()
   _ = player.press("dd" + right + "x")
-  expect player.title() == "Records · 33 of 33" and player.cursor() == "C3"
-  expect player.press("d".repeat(34)).contains("Press x to show them all")
+  expect player.title() == "Records · 31 of 33 · 2 put away" and player.cursor() == "C3"
+  _ = player.press("d".repeat(34) + "x")
   expect player.title() == "Records · 0 of 33 · 33 put away"
-  _ = player.press("x")
+  _ = player.press("u".repeat(33))
   expect player.title() == "Records · 33 of 33" and player.cursor() == "C1"
 }
 
@@ -194,7 +194,7 @@ test "a wider screen has the whole title" {
   expect player.title().starts_with("Near 05:08 › Near 05:03 › Records · with “zz”")
 }
 
-test "the records offer d, before and after a proof, and the page of keys tells of it" {
+test "the records offer d and u, before and after a proof, and the page of keys tells of them" {
   var player = first_case()
   for is_proved in [false, true] {
     if is_proved {
@@ -203,9 +203,11 @@ test "the records offer d, before and after a proof, and the page of keys tells 
     }
 
     screen = player.press("")
-    expect screen.contains("Receipts") and screen.contains(" d put away")
+    expect screen.contains("Receipts") and screen.contains(" d put away  u undo")
+    expect not screen.contains("…")
     keys = player.press("?")
-    expect keys.contains("d       Put away the record") and keys.contains("those that are put away")
+    expect keys.contains("d       Put away the record") and keys.contains("u       Bring back")
+    expect keys.contains("that matches this list") and keys.contains("put away stays away")
     expect keys.contains("a or b brings you back") and not keys.contains("…")
     _ = player.press(escape)
   }
@@ -311,7 +313,7 @@ fn Player.surroundings(edit self) -> List<Text> {
   lines[..2] + lines[2 + @list_lines().size..]
 }
 
-test "guilty or innocent, a record goes the same way, and the rest of the screen is as it was" {
+test "guilty or innocent, a record goes and comes back the same way, and changes nothing else" {
   set_time_limit(120s)
   (seed, number) = each((3, 1), (11, 2))
   var untidy = Player.on_tour(u32(seed), number, tall)
@@ -326,6 +328,9 @@ test "guilty or innocent, a record goes the same way, and the rest of the screen
 
     untidy.game.browser.move_to(if at + 1 < rows.size { at + 1 } else { at - 1 })
     expect player.surroundings() == untidy.surroundings()
+
+    untidy.game.browser.move_to(at)
+    expect player.press("u") == untidy.press("") and player.game == untidy.game
   }
 }
 
@@ -365,4 +370,21 @@ test "x, which an empty list advises, leaves records away, and u brings back one
   whole = player.press("")
   expect player.title() == "Records · 33 of 33" and whole.contains("★★★★★")
   expect player.press("u") == whole and player.cursor() == "C1"
+}
+
+test "u passes over a record that a nudge has brought back" {
+  var player = first_case()
+  player.press_on("C1 C11", "d")
+  expect player.press("n").contains("C11 is part of a proof")
+  expect player.press("u").contains("★★★★☆") and player.cursor() == "C1"
+  expect player.title() == "Records · 33 of 33"
+}
+
+test "u is a letter in an open search, and works once the proof is accepted" {
+  var player = first_case()
+  player.press_on("C6 C11", " d")
+  _ = player.press("/u")
+  expect player.title().contains("with “u”") and player.title().ends_with("2 put away")
+  expect player.press(escape + "a" + escape + "u").contains("● C11 ") and player.cursor() == "C11"
+  expect player.title() == "Records · 32 of 33 · 1 put away"
 }

@@ -84,12 +84,12 @@ pub fn rules() {
 const key_guide: List<(Text, Text)> = [
   ("↑ ↓", "Move. Page Up, Page Down, Home and End go further"),
   ("← →", "Show one ledger, or all of them"),
-  ("/", "Search for words"),
-  ("s", "Sort by time, or by ledger again"),
+  ("/, s", "Search for words, or switch between sorting by time and by ledger"),
   ("1-5", "Follow a link to a person, a thing or a time"),
   ("Esc", "Go back"),
   ("d", "Put away the record under the cursor. It's free, and a pin stays"),
-  ("x", "Show all the records again, even those that are put away"),
+  ("u", "Bring back the last record put away that matches this list"),
+  ("x", "Clear the ledger, link, search and sort. What's put away stays away"),
   ("t", "Follow the tip-off"),
   ("h, q", "Read the handbook, or quit, which y confirms. Nothing is saved"),
 ]
