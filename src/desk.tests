@@ -359,7 +359,8 @@ test "x, which an empty list advises, leaves records away, and u brings back one
   var player = first_case()
   player.press_on("C1 C2 C3", "d")
   empty = player.press("/zz\r")
-  expect empty.contains("No records match. Press x") and player.press("u") == empty
+  expect player.advice() == "No records match. Press x to clear the filters."
+  expect player.press("u") == empty
   _ = player.press("x")
   expect player.title() == "Records · 30 of 33 · 3 put away"
   for name in ["C3", "C2", "C1"] {
@@ -387,4 +388,29 @@ test "u is a letter in an open search, and works once the proof is accepted" {
   expect player.title().contains("with “u”") and player.title().ends_with("2 put away")
   expect player.press(escape + "a" + escape + "u").contains("● C11 ") and player.cursor() == "C11"
   expect player.title() == "Records · 32 of 33 · 1 put away"
+}
+
+// What an empty list says in place of its rows.
+fn Player.advice(edit self) -> Text { @list_lines()[1].replace("│", "").trim() }
+
+test "a search whose match is put away says so, and u brings back that one" {
+  var player = first_case()
+  player.press_on("C6 S1", "d")
+  _ = player.press("/fryer 1 sw")
+  expect player.advice() == "1 match is put away. Press Esc to go back."
+  _ = player.press("\r")
+  expect player.advice() == "1 match is put away. Press u to bring one back."
+  _ = player.press("u")
+  expect player.listed() == ["C6"]
+  expect player.title() == "Records · with “fryer 1 sw” · 1 of 33 · 1 put away"
+}
+
+test "so does a ledger, and u brings back nothing that the list doesn't match" {
+  var player = first_case()
+  _ = player.press(right + right + "dddd")
+  expect player.advice() == "4 matches are put away. Press u to bring one back."
+  _ = player.press("u")
+  expect player.listed() == ["S4"]
+  _ = player.press("tu")
+  expect player.listed() == ["C6", "C11", "C13", "C14"] and player.title().ends_with("3 put away")
 }
