@@ -414,3 +414,29 @@ test "so does a ledger, and u brings back nothing that the list doesn't match" {
   _ = player.press("tu")
   expect player.listed() == ["C6", "C11", "C13", "C14"] and player.title().ends_with("3 put away")
 }
+
+test "any empty list says truly what it would have shown, and its advice works" (seed: u32) {
+  set_time_limit(120s)
+  var player = Player.on_tour(seed, 1, tall), rng = random.new(seed)
+  keys: List<Text> = [left, right, "t", "1", "2", "x", "uuu", "/zz\r", "/fryer\r", "/s1\r"]
+  for _ in 0..4 {
+    _ = player.press(keys[rng.below(keys.size)] + "d".repeat(player.game.audit.dealt.file.size))
+    var untidy = player.untidy()
+    count = untidy.listed().size
+    fact = match count {
+      0 => "No records match."
+      1 => "1 match is put away."
+      else => "{count} matches are put away."
+    }
+
+    var searcher = Player.at(App { ..player.game, is_searching: true })
+    expect searcher.advice() == "{fact} Press Esc to go back."
+    if count == 0 {
+      expect player.advice() == "{fact} Press x to clear the filters."
+    } else {
+      expect player.advice() == "{fact} Press u to bring one back."
+      _ = player.press("u")
+      expect player.listed().size == 1
+    }
+  }
+}
