@@ -61,10 +61,7 @@ fn record_list(edit app: App, columns: Size) {
   file = app.audit.dealt.file
   rows = app.browser.rows(file)
   ui.panel(list_title(app, rows.size, columns - title_margin), height: :fill, () => {
-    if rows.is_empty() {
-      way_out = if app.is_searching { "Esc to go back" } else { "x to clear the filters" }
-      return ui.label(" No records match. Press {way_out}.", style: look.muted)
-    }
+    if rows.is_empty() { return ui.label(" {why_empty(app)}", style: look.muted) }
 
     row = ui.list("records", rows.size, app.browser.place.row, takes_focus: false, item => {
       at = rows[item]
@@ -75,6 +72,17 @@ fn record_list(edit app: App, columns: Size) {
 
     app.browser.move_to(row)
   })
+}
+
+fn why_empty(app: App) -> Text {
+  away = app.browser.matches_away(app.audit.dealt.file).size
+  (reason, way_out) = if away == 0 {
+    ("No records match", "x to clear the filters")
+  } else {
+    ("{away.with_noun("match is", "matches are")} put away", "u to bring one back")
+  }
+
+  "{reason}. Press {if app.is_searching { "Esc to go back" } else { way_out }}."
 }
 
 // Names the last few links that were followed and the other filters, and counts the records.
