@@ -418,3 +418,22 @@ test "no keys change a proof's pins, cost a star before the name or give a third
     expect audit.stars == 5
   }
 }
+
+test "Enter after y leaves the verdict in view, and n goes on to the next briefing" {
+  var player = in_office(3, 1, "C6 C11")
+  player.choose("C11")
+  expect player.press("\ry\r\r").contains("The false entry is C11. You were right.")
+  screen = player.press("nnn")
+  expect screen.contains("Case 2 of 6") and screen.contains("takes 3 records")
+  expect screen.contains("★★★★★")
+}
+
+test "neither n nor Enter passes over the report, and t starts the next tour" {
+  var player = in_office(11, 6, long_proof)
+  player.choose("C20")
+  expect player.press("\ry").contains(" n your report")
+  report = player.press("nnn\r")
+  expect report.contains("5 of 5 stars") and report.contains(" t start a new tour")
+  screen = player.press("tt")
+  expect screen.contains("Tour 12 · Case 1 of 6") and screen.contains("takes 2 records")
+}
