@@ -1,7 +1,10 @@
 # Notes
 
 ## Open questions about the spec
-None.
+- Should a held `n` be able to answer the question about quitting and then leave a closing page? The
+  first `n` withdraws the question and the second goes on, as the ticket says of each, and a terminal
+  can't tell a held key from two presses. The page was in view before `q`, so I don't count that as
+  passing over it (rule 12). The same goes for `t` on the report.
 
 ## Rules that must always hold
 1. Every case can be solved from the records and the handbook that I can see.
@@ -17,7 +20,7 @@ None.
 9. An accepted proof always closes the case, whichever suspect I name.
 10. Putting a record away is free, and never changes the answer to an accusation.
 11. Putting a record away tells me nothing about whether it matters to the case.
-12. Repeating a key never quits the game.
+12. Repeating a key never quits the game, or passes over a closing page or the report.
 13. `x` and enough presses of `u` always list the whole file. Bringing a record back is free, changes no
     pin, and tells me nothing about whether it matters.
 

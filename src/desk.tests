@@ -127,7 +127,7 @@ test "records stay away through the board and the office, but not into the next 
   player.choose("C11")
   screen = player.press("\ry")
   expect screen.contains("The false entry is C11. You were right.") and screen.contains("★★★★★")
-  _ = player.press("\r\r")
+  _ = player.press("n\r")
   expect player.title() == "Records · 36 of 36"
 }
 

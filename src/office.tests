@@ -97,7 +97,7 @@ test "a wrong name doesn't take the last star, and the tour goes on" {
   player.choose("C6")
   screen = player.press("\ry")
   expect screen.contains("The false entry is C11. You named C6") and screen.contains("★☆☆☆☆")
-  expect player.press("\r").contains("Case 2 of 6")
+  expect player.press("n").contains("Case 2 of 6")
 }
 
 test "Esc leaves for the records, and a or b comes back to the office as it was" {
@@ -275,12 +275,12 @@ test "Page Up and Page Down scroll without choosing, and a look shows its suspec
 test "each case has fresh looks, and the report marks and counts the right names" {
   var player = in_office(11, 5, "S4 S7 D6 C8 C23 C24")
   expect times_of(player.look_at("C8"), "C8") is some(times) and times.ends_with("05:35 on camera")
-  _ = player.press("\ry\r\r")
+  _ = player.press("\ryn\r")
 
   var screen = player.accuse_with(long_proof)
   expect screen.contains("2 looks left") and not screen.contains("on camera")
   player.choose("C27")
-  screen = player.press("\ry\r")
+  screen = player.press("\ryn")
   [fifth, sixth] =
     rows_with(screen, "ly named ").filter(row => row.contains("★")) else panic("{screen}")
   expect fifth.starts_with("5 ") and fifth.ends_with("★★★★★ ✓ rightly named")

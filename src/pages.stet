@@ -85,12 +85,12 @@ const key_guide: List<(Text, Text)> = [
   ("↑ ↓", "Move. Page Up, Page Down, Home and End go further"),
   ("← →", "Show one ledger, or all of them"),
   ("/, s", "Search for words, or switch between sorting by time and by ledger"),
-  ("1-5", "Follow a link to a person, a thing or a time"),
+  ("1-5, t", "Follow a link to a person, a thing or a time, or follow the tip-off"),
   ("Esc", "Go back"),
   ("d", "Put away the record under the cursor. It's free, and a pin stays"),
   ("u", "Bring back the last record put away that matches this list"),
   ("x", "Clear the ledger, link, search and sort. What's put away stays away"),
-  ("t", "Follow the tip-off"),
+  ("n, t", "Go on from a closing page, or start a new tour from the report"),
   ("h, q", "Read the handbook, or quit, which y confirms. Nothing is saved"),
 ]
 
@@ -153,9 +153,10 @@ pub fn closed(edit app: App) {
     }
   })
 
+  // The key that leaves must be one that never leads here, or holding it would skip the page.
   next = if app.number < cases.last_case { "next branch" } else { "your report" }
-  look.key_row([("Enter", next), ("↑↓", "scroll"), ("h", "handbook"), ("q", "quit")])
-  if ui.is_pressed(:enter) { app.move_on() }
+  look.key_row([("n", next), ("↑↓", "scroll"), ("h", "handbook"), ("q", "quit")])
+  if ui.is_pressed(:char('n')) { app.move_on() }
 }
 
 fn naming_text(closed_case: Audit) -> Text {
@@ -199,6 +200,7 @@ pub fn report(edit app: App) {
     ui.text("Head office names you {story.rank(total / app.results.size)}.", style: look.praise)
   })
 
-  look.key_row([("Enter", "start a new tour"), ("q", "quit")])
-  if ui.is_pressed(:enter) { app.start_new_tour() }
+  // This can't be the closing page's key, for the same reason.
+  look.key_row([("t", "start a new tour"), ("q", "quit")])
+  if ui.is_pressed(:char('t')) { app.start_new_tour() }
 }

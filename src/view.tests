@@ -318,6 +318,7 @@ test "the briefing and the keys tell of the office, and need no scrolling at 80 
 
   keys = player.press("?")
   expect keys.contains("two looks per case") and keys.contains("A wrong name costs a star")
+  expect keys.contains("n, t    Go on from a closing page") and keys.contains("which y confirms")
   expect keys.contains("↑ ↓     Move") and keys.contains("a or b brings you back")
 }
 
@@ -328,12 +329,12 @@ test "a tour runs through six briefings to a report, and then starts again" {
     _ = player.press(if number == 2 { "\r " + down + " abcb" } else { "\r" })
     player.pin_solution()
     expect player.close_case().contains("Case closed")
-    _ = player.press("\r")
+    _ = player.press("n")
   }
 
   expect player.press("").contains("29 of 30 stars")
   expect player.press("").contains("named 6 of 6")  // Some of them had just one suspect.
-  expect player.press("\r").contains("Case 1 of 6") and player.game.seed == 2
+  expect player.press("t").contains("Case 1 of 6") and player.game.seed == 2
   expect player.game.results.is_empty()
 }
 
@@ -341,7 +342,7 @@ test "a tour that began at a later case is ranked on the cases that were played"
   var player = Player.new(cases.last_case)
   player.pin_solution()
   _ = player.close_case()
-  screen = player.press("\r")
+  screen = player.press("n")
   expect screen.contains("5 of 5 stars") and screen.contains("Grand Inquisitor")
 }
 
@@ -458,7 +459,7 @@ test "no page of a case has words cut off at 80 by 24" (seed: u32) {
     }
   }
 
-  for keys in ["\x1b[F", "\r"] { player.check_nothing_is_cut(keys) }
+  for keys in ["\x1b[F", "n"] { player.check_nothing_is_cut(keys) }
   expect player.game.results.size == 1
 }
 

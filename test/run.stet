@@ -45,7 +45,7 @@ fn main() {
     wait_for(terminal, edit screen, ["The back office", "Case closed"])
     if screen.frame(0).text().contains("The back office") { terminal.add("\ry".bytes) }
     wait_for(terminal, edit screen, ["The false entry is C"])
-    terminal.add("\r".bytes)
+    terminal.add("n".bytes)
   }
 
   wait_for(terminal, edit screen, ["Auditor on Probation"])
