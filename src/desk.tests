@@ -440,3 +440,26 @@ test "any empty list says truly what it would have shown, and its advice works" 
     }
   }
 }
+
+test "the same refused pins cost one star in a case, and another in the next" {
+  var player = first_case()
+  player.press_on("C1 C2", " ")
+  refusal = player.press("a")
+  expect refusal.contains("could all be true") and refusal.contains("★★★★☆")
+  expect player.press("a") == refusal and player.press("a") == refusal
+  player.press_on("C3", " ")
+  expect player.press("a").contains("★★★☆☆")
+
+  _ = player.press("bcb")
+  player.press_on("C2 C1", " ")
+  screen = player.press("ba")
+  expect screen.contains("could all be true") and screen.contains("★★★☆☆")
+
+  _ = player.press("cb")
+  player.press_on("C6 C11", " ")
+  _ = player.press("a")
+  player.choose("C11")
+  expect player.press("\ryn\r").contains("★★★★★")
+  player.press_on("C1 C2", " ")
+  expect player.press("a").contains("★★★★☆")
+}
