@@ -463,3 +463,32 @@ test "the same refused pins cost one star in a case, and another in the next" {
   player.press_on("C1 C2", " ")
   expect player.press("a").contains("★★★★☆")
 }
+
+test "whatever comes between, refused pins get the same answer, and cost a star just once" (
+  seed: u32,
+) {
+  set_time_limit(120s)
+  var player = first_case(), rng = random.new(seed)
+  var refusals = Map<Text, Text>(), stars = 5
+
+  // Few enough that they come up again. The last two have a proof in them, and an irrelevant pin.
+  sets: List<List<Size>> = [[0, 1], [0, 1, 2], [1, 2], [0, 5, 10], [0, 1, 5, 10]]
+  for _ in 0..8 {
+    var pins = copy sets[rng.below(sets.size)]
+    name = "{pins}"
+    rng.shuffle(edit pins)
+    _ = player.press("bcb")
+    for at in pins { _ = player.pin(at) }
+    _ = player.press(if rng.below(2) == 0 { "a" } else { "bab" })
+    if not refusals.has(name) { stars = max(stars - 1, 1) }
+    expect player.game.audit.stars == stars
+
+    _ = player.press("a")
+    expect player.game.notice.starts_with("Refused") and player.game.audit.stars == stars
+    expect refusals.get_or_insert(name, player.game.notice) == player.game.notice
+    if rng.below(8) == 0 {
+      _ = player.press("n")
+      stars = player.game.audit.stars
+    }
+  }
+}
