@@ -23,6 +23,7 @@
 12. Repeating a key never quits the game, or passes over a closing page or the report.
 13. `x` and enough presses of `u` always list the whole file. Bringing a record back is free, changes no
     pin, and tells me nothing about whether it matters.
+14. The same refused pins never cost me a second star in a case.
 
 ## Other rules that a player would notice
 - An "irrelevant" record is a pin that isn't on any chain of pins that breaks the handbook. So a second

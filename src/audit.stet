@@ -15,6 +15,8 @@ pub type Audit {
   pub readonly pins: List<Size> = [],
   // The records of the solution that nudges have given away.
   pub readonly hinted: List<Size> = [],
+  // Each set of pins that has been refused, sorted.
+  pub readonly refused: List<List<Size>> = [],
   pub readonly stars: Stars = max_stars,
   pub readonly is_proved: Bool = false,
   // The suspects that have been looked up on the camera.
@@ -118,9 +120,17 @@ pub fn Audit.accuse(edit self) -> Verdict {
     }
   }
 
-  if verdict == :proof { @is_proved = true } else { @lose_star() }
+  if verdict == :proof { @is_proved = true } else { @charge_for_refusal() }
   if @suspects() is [only] { @name(only) }
   verdict
+}
+
+// The same pins are paid for once, in whatever order they were pinned.
+fn Audit.charge_for_refusal(edit self) {
+  pins = @pins.sorted()
+  if @refused.has(pins) { return }
+  @refused.push(pins)
+  @lose_star()
 }
 
 pub fn Audit.looks_left(self) -> Int { max_looks - @looked_up.size }

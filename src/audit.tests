@@ -12,10 +12,15 @@ test "a second press takes a pin out" {
   expect audit.pins.is_empty()
 }
 
-test "a refused proof costs a star, down to the last, and keeps its pins" {
+test "each new refusal costs a star, down to the last, and keeps its pins" {
   var audit = solved_but_for_one()
   expect audit.accuse() == :consistent and audit.stars == 4
-  for _ in 0..9 { _ = audit.accuse() }
+  for at in 0..9 {
+    audit.toggle_pin(at)
+    if at != audit.dealt.solution[0] { _ = audit.accuse() }
+    audit.toggle_pin(at)
+  }
+
   expect audit.stars == 1 and audit.pins.size == 3 and not audit.is_proved
 }
 

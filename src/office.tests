@@ -91,8 +91,8 @@ test "a single suspect skips the office, and counts as rightly named" {
 
 test "a wrong name doesn't take the last star, and the tour goes on" {
   var player = Player.on_tour(3, 1)
-  _ = player.accuse_with("S1 S2")
-  expect player.press("aaabcb").contains("★☆☆☆☆")
+  for names in ["S1 S2", "S3", "S4", "D1"] { _ = player.accuse_with(names) }
+  expect player.press("bcb").contains("★☆☆☆☆")
   _ = player.accuse_with("C6 C11")
   player.choose("C6")
   screen = player.press("\ry")

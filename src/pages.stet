@@ -97,7 +97,7 @@ const key_guide: List<(Text, Text)> = [
 const proving_keys: List<(Text, Text)> = [
   ("Space", "Pin or unpin a record"),
   ("b", "Open the pinboard, which adds up the waits for you"),
-  ("a", "Accuse, with the pins as your proof. A refusal costs a star"),
+  ("a", "Accuse, with the pins as your proof. Each new refusal costs a star"),
   ("n", "Take a nudge, which shows one record of a proof and costs a star"),
 ]
 
