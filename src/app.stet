@@ -92,7 +92,13 @@ pub fn App.put_away(edit self) {
   @browser.put_away(@audit.dealt.file)
 }
 
-pub fn App.bring_back_last(edit self) { @browser.bring_back_last(@audit.dealt.file) }
+pub fn App.bring_back_last(edit self) {
+  // It's free, changes no pin, and goes the same way whichever entry is false.
+  claim self == App { ..old self, browser: @browser }
+  claim browser.brings_back(@audit.dealt.file, old @browser, @browser)
+
+  @browser.bring_back_last(@audit.dealt.file)
+}
 
 pub fn App.nudge(edit self) {
   claim @audit.pins == old @audit.pins

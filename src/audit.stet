@@ -46,6 +46,11 @@ pub type Audit {
       and every at in old @looked_up { @looked_up.has(at) }
       and (old @named is none or @named == old @named)
   }
+  claim every pins in @refused { pins.is_sorted() }
+  // No refusal is forgotten, whatever is tried after it.
+  claim every pub method {
+    every pins in old @refused { @refused.has(pins) }
+  }
   // An accepted proof stays as it is, and only a name can cost a star after it.
   claim every pub method {
     if old @is_proved {
@@ -60,8 +65,14 @@ pub spec fn is_pinned_entry(dealt: Case, pins: [Size], at: Size) -> Bool {
   pins.has(at) and at < dealt.file.size and dealt.file[at].ledger() == :checklist
 }
 
+// Whether one of these sets has just these pins, in any order.
+pub spec fn is_among(sets: [List<Size>], pins: [Size]) -> Bool {
+  any earlier in sets { is_permutation(earlier, pins) }
+}
+
 pub fn Audit.new(take dealt: Case) -> Audit {
   claim result.dealt == dealt and result.looks_left() == 2 and not result.is_proved
+  claim result.stars == 5 and result.refused.is_empty()
 
   Audit { dealt }
 }
@@ -106,6 +117,16 @@ pub fn Audit.accuse(edit self) -> Verdict {
   claim if result == :proof and old @named is none {
     @stars == old @stars
       and if @suspects().size == 1 { @named == @dealt.forged } else { @named is none }
+  }
+
+  // A refusal costs a star, though never the last, unless these pins were refused before.
+  claim if result != :proof {
+    @stars == if is_among(old @refused, @pins) { old @stars } else { max(old @stars - 1, 1) }
+  }
+
+  claim if result != :proof { is_among(@refused, @pins) }
+  claim every pins in @refused {
+    (old @refused).has(pins) or (result != :proof and is_permutation(pins, @pins))
   }
 
   verdict = judge.judge(cases.pick(@dealt.file, @pins))

@@ -184,15 +184,51 @@ pub fn Browser.bring_back(edit self, file: [Record], wanted: [Size]) {
 
 // The records that would be listed if they weren't put away, in the order that they went.
 pub fn Browser.matches_away(self, file: [Record]) -> List<Size> {
+  claim result == @away.filter(at => at < file.size and @place.filter.admits(file, at))
+
   matches = @place.filter.matches(file)
+  prove every at: Size {
+    matches.has(at) == (at < file.size and @place.filter.admits(file, at))
+  }
+
   @away.filter(at => matches.has(at))
 }
 
-// Brings back the last of those, with the cursor on it.
+// The last of those comes back under the cursor, and the others keep their order. Like `puts_away`,
+// this doesn't know the case's answer.
+pub spec fn brings_back(file: [Record], before: Browser, after: Browser) -> Bool {
+  back = before.matches_away(file).last() else return after == before
+  after.away == before.away.filter(at => at != back)
+    and after.selected(file) == back
+    and after.rows(file).filter(at => at != back) == before.rows(file)
+    and after.place.filter == before.place.filter
+    and after.trail == before.trail
+}
+
 pub fn Browser.bring_back_last(edit self, file: [Record]) {
+  claim brings_back(file, old self, self)
+
+  // No record is hidden for good. With the filters cleared, fewer are away each time, until the
+  // whole file is listed.
+  claim if @place.filter == Filter {} {
+    @away.size < (old @away).size or every at in 0..file.size { @rows(file).has(at) }
+  }
+
   at = @matches_away(file).last() else return
-  @bring_back(file, [at])
+  @away.retain(other => other != at)
   @select(file, at)
+  proof one_comes_back(@place.filter.matches(file), old @away, at)
+}
+
+// Bringing one back adds just that one to the list.
+proof fn one_comes_back(matches: [Size], away: [Size], back: Size) {
+  require away.has(back)
+  claim matches
+      .filter(at => not away.filter(other => other != back).has(at))
+      .filter(at => at != back)
+    == matches.filter(at => not away.has(at))
+
+  if matches.size > 0 { one_comes_back(matches[..matches.size - 1], away, back) }
 }
 
 // The cursor stays on its record if that's still listed.
