@@ -33,8 +33,12 @@ fn main() {
     terminal.add("\r".bytes)
     wait_for(terminal, edit screen, ["passed as cold"])
 
-    // The last case is the largest. Its nudges have to bring their records back.
+    // The last case is the largest. Its records come back by u, and the second time by nudges.
     if number == 6 {
+      terminal.add("d".repeat(99).bytes)
+      wait_for(terminal, edit screen, ["matches are put away. Press u"])
+      terminal.add("u".repeat(99).bytes)
+      wait_for(terminal, edit screen, ["Links from C1 "])
       terminal.add("d".repeat(99).bytes)
       wait_for(terminal, edit screen, ["Records · 0 of "])
     }
