@@ -66,5 +66,5 @@
 - A wrong name costs a star. The report counts the right names, but the rank follows the stars alone.
 - Once a proof is accepted, the pins are fixed and nudges are off, but the records can still be browsed.
 - A case stays open until a suspect is named, so quitting before then offers the same case again.
-- Coming back with `--seed` and `--case` starts that case afresh, without earlier cases' stars.
+- Coming back with `--seed` and `--case` doesn't restore earlier cases' stars.
 - After the report, the next tour is the one with the next number.
