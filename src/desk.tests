@@ -1,10 +1,7 @@
 import random
 import ./browser { Browser }
-import ./view { Player, down, escape, left, right, up }
-
-const end = "\x1b[F"
-
-fn first_case() -> Player { Player.on_tour(3, 1) }
+import ./player { Player, at_desk, down, end, escape, home, left, right, up }
+import ./view
 
 // The screen's lines from the list's title to its last row.
 fn Player.list_lines(edit self) -> List<Text> {
@@ -31,7 +28,7 @@ fn Player.cursor(edit self) -> Text { reference_on(@cursor_row()) }
 
 // Moves within the list. Unlike `pin`, this doesn't press x, which would clear the filters.
 fn Player.move_to(edit self, name: Str) {
-  _ = @press("\x1b[H")
+  _ = @press(home)
   for _ in 0..@game.audit.dealt.file.size {
     if @cursor() == name { return }
     _ = @press(down)
@@ -48,7 +45,7 @@ fn Player.press_on(edit self, names: Str, key: Str) {
 }
 
 test "d puts a record away for free, and the cursor goes to the one below" {
-  var player = first_case()
+  var player = at_desk(3, 1)
   expect player.title() == "Records · 33 of 33"
   _ = player.press("d")
   expect player.listed()[0] == "C2" and player.cursor() == "C2"
@@ -58,7 +55,7 @@ test "d puts a record away for free, and the cursor goes to the one below" {
 }
 
 test "the cursor goes up from the last record, and every ledger counts it as put away" {
-  var player = first_case()
+  var player = at_desk(3, 1)
   expect not player.press(end + "d").contains("R5") and player.cursor() == "R4"
   _ = player.press(left)
   expect player.listed() == ["R1", "R2", "R3", "R4"]
@@ -69,9 +66,9 @@ test "the cursor goes up from the last record, and every ledger counts it as put
 }
 
 test "a sort leaves them out, and the links still speak of them" {
-  var player = first_case()
+  var player = at_desk(3, 1)
   player.press_on("S1 F1", "d")
-  _ = player.press("s\x1b[H")
+  _ = player.press("s" + home)
   expect player.listed()[..3] == ["F2", "F3", "C1"]
   expect player.title() == "Records · by time · 31 of 33 · 2 put away"
   player.move_to("C1")
@@ -79,7 +76,7 @@ test "a sort leaves them out, and the links still speak of them" {
 }
 
 test "the tip-off leaves them out" {
-  var player = first_case()
+  var player = at_desk(3, 1)
   player.press_on("C13", "d")
   _ = player.press("t")
   expect player.listed() == ["C6", "C11", "C14"]
@@ -87,7 +84,7 @@ test "the tip-off leaves them out" {
 }
 
 test "d is a letter in an open search, and does nothing when nothing is listed" {
-  var player = first_case()
+  var player = at_desk(3, 1)
   player.press_on("S2", "d")
   _ = player.press("/badged")
   expect player.listed() == ["S1", "S3"] and player.title().ends_with("2 of 33 · 1 put away")
@@ -97,7 +94,7 @@ test "d is a letter in an open search, and does nothing when nothing is listed" 
 }
 
 test "going back finds the record that it left, though one above it has gone" {
-  var player = first_case()
+  var player = at_desk(3, 1)
   player.press_on("C12", "2")
   expect player.listed() == ["C5", "C12"] and player.cursor() == "C5"
   _ = player.press("d" + escape)
@@ -107,7 +104,7 @@ test "going back finds the record that it left, though one above it has gone" {
 }
 
 test "if that record has gone too, it finds the next, or else the last" {
-  var player = first_case()
+  var player = at_desk(3, 1)
   player.press_on("C12", "2dd" + escape)
   expect player.cursor() == "C13"
   _ = player.press(end + "/R5\rd" + escape)
@@ -115,11 +112,11 @@ test "if that record has gone too, it finds the next, or else the last" {
 }
 
 test "records stay away through the board and the office, but not into the next case" {
-  var player = first_case()
+  var player = at_desk(3, 1)
   _ = player.press("dbb")
   player.press_on("C6 C11", " ")
   expect player.press("a").contains("╭ The back office")
-  _ = player.press(escape + "\x1b[H")
+  _ = player.press(escape + home)
   expect player.cursor() == "C2" and player.title() == "Records · 32 of 33 · 1 put away"
   _ = player.press("d")
   expect player.title() == "Records · 31 of 33 · 2 put away"
@@ -132,7 +129,7 @@ test "records stay away through the board and the office, but not into the next 
 }
 
 test "a pin that's put away is still on the board, in the proof and in the office" {
-  var player = first_case(), untidy = first_case()
+  var player = at_desk(3, 1), untidy = at_desk(3, 1)
   player.press_on("C6 C11", " d")
   untidy.press_on("C6 C11", " ")
   expect player.press("").contains("Pinned: C6 C11")
@@ -141,7 +138,7 @@ test "a pin that's put away is still on the board, in the proof and in the offic
 }
 
 test "x keeps the cursor on its record, and u can then bring back the whole file" {
-  var player = first_case()
+  var player = at_desk(3, 1)
   _ = player.press("dd" + right + "x")
   expect player.title() == "Records · 31 of 33 · 2 put away" and player.cursor() == "C3"
   _ = player.press("d".repeat(34) + "x")
@@ -151,14 +148,14 @@ test "x keeps the cursor on its record, and u can then bring back the whole file
 }
 
 test "a nudge brings back the record that it shows, and no other" {
-  var player = first_case()
+  var player = at_desk(3, 1)
   player.press_on(each("C1 C6", "C1 C6 C11"), "d")
   expect player.press("n").contains("C11 is part of a proof") and player.cursor() == "C11"
   expect player.title() == "Records · 31 of 33 · 2 put away"
 }
 
 test "a nudge that says to pin the marked records brings those back" {
-  var player = first_case()
+  var player = at_desk(3, 1)
   _ = player.press("dndnd")
   player.move_to("C13")
   expect player.title() == "Records · 30 of 33 · 3 put away"
@@ -170,7 +167,7 @@ test "a nudge that says to pin the marked records brings those back" {
 
 // Puts ten records away, and then follows two links to times, which have the longest titles.
 fn far_along_a_trail(columns: Int) -> Player {
-  var player = Player.on_tour(3, 1, (columns, 24))
+  var player = at_desk(3, 1, (columns, 24))
   _ = player.press("d".repeat(10))
   player.press_on("S1", "2")
   _ = player.press("2s")
@@ -195,7 +192,7 @@ test "a wider screen has the whole title" {
 }
 
 test "the records offer d and u, before and after a proof, and the page of keys tells of them" {
-  var player = first_case()
+  var player = at_desk(3, 1)
   for is_proved in [false, true] {
     if is_proved {
       player.press_on("C6 C11", " ")
@@ -214,7 +211,7 @@ test "the records offer d and u, before and after a proof, and the page of keys 
 }
 
 test "on a narrow screen, that offer gives way to the ledgers' names" {
-  var player = Player.on_tour(3, 1, (64, 24))
+  var player = at_desk(3, 1, (64, 24))
   expect player.press("").contains("Freezers   Receipts")
 }
 
@@ -225,7 +222,7 @@ const tall = (80, 60)
 fn Player.untidy(self) -> Player {
   var game = App { ..@game, browser: Browser.new() }
   game.browser.refilter(game.audit.dealt.file, @game.browser.place.filter)
-  Player { game, session: ui.Session.new(tall) }
+  Player.new(game, tall)
 }
 
 // The ticket's rule for the cursor: on this record, or else the next that's listed, or else the
@@ -242,7 +239,7 @@ test "whatever the keys, a list lacks just what's put away, and the cursor is th
   seed: u32,
 ) {
   set_time_limit(120s)
-  var player = Player.on_tour(seed, 1 + seed % 2, tall), rng = random.new(seed)
+  var player = at_desk(seed, 1 + seed % 2, tall), rng = random.new(seed)
   var away = List<Text>(), left_on = List<Text>()
   keys: List<Text> = [
     "d",
@@ -299,7 +296,7 @@ test "on any screen, only u or the next tour undoes putting an innocent record a
   for game in view.every_screen() {
     is_browsing = game.page == :desk and game.leaflet is none and not game.is_searching
     for key in view.every_key() {
-      var player = Player.at(game)
+      var player = Player.new(game)
       _ = player.press(key)
       is_undone = (is_browsing and key == "u") or player.game.seed != game.seed
       expect game.browser.away.all(at => player.game.browser.away.has(at)) != is_undone
@@ -316,11 +313,11 @@ fn Player.surroundings(edit self) -> List<Text> {
 test "guilty or innocent, a record goes and comes back the same way, and changes nothing else" {
   set_time_limit(120s)
   (seed, number) = each((3, 1), (11, 2))
-  var untidy = Player.on_tour(u32(seed), number, tall)
+  var untidy = at_desk(u32(seed), number, tall)
   game = copy untidy.game
   rows = untidy.list_lines()[1..=game.audit.dealt.file.size]
   for at in 0..rows.size {
-    var player = Player { game, session: ui.Session.new(tall) }
+    var player = Player.new(game, tall)
     player.game.browser.move_to(at)
     _ = player.press("d")
     expect player.title() == "Records · {rows.size - 1} of {rows.size} · 1 put away"
@@ -340,12 +337,12 @@ test "with every record put away, accusing and nudging go as they would have" (
   is_solved: Bool,
 ) {
   set_time_limit(120s)
-  var untidy = Player.on_tour(seed, 1 + seed % 3)
+  var untidy = at_desk(seed, 1 + seed % 3)
   dealt = copy untidy.game.audit.dealt
   for at in dealt.solution[if is_solved { 0 } else { 1 }..] { untidy.game.audit.toggle_pin(at) }
   for pin in extra_pins.first_items(2) { untidy.game.audit.toggle_pin(pin % dealt.file.size) }
 
-  var player = Player { game: untidy.game, session: ui.Session.new((80, 24)) }
+  var player = Player.new(untidy.game)
   _ = player.press("d".repeat(dealt.file.size))
   expect player.listed() == []
   for key in ["", "a", "n"] {
@@ -356,7 +353,7 @@ test "with every record put away, accusing and nudging go as they would have" (
 }
 
 test "x, which an empty list advises, leaves records away, and u brings back one at a time" {
-  var player = first_case()
+  var player = at_desk(3, 1)
   player.press_on("C1 C2 C3", "d")
   empty = player.press("/zz\r")
   expect player.advice() == "No records match. Press x to clear the filters."
@@ -374,7 +371,7 @@ test "x, which an empty list advises, leaves records away, and u brings back one
 }
 
 test "u passes over a record that a nudge has brought back" {
-  var player = first_case()
+  var player = at_desk(3, 1)
   player.press_on("C1 C11", "d")
   expect player.press("n").contains("C11 is part of a proof")
   expect player.press("u").contains("★★★★☆") and player.cursor() == "C1"
@@ -382,7 +379,7 @@ test "u passes over a record that a nudge has brought back" {
 }
 
 test "u is a letter in an open search, and works once the proof is accepted" {
-  var player = first_case()
+  var player = at_desk(3, 1)
   player.press_on("C6 C11", " d")
   _ = player.press("/u")
   expect player.title().contains("with “u”") and player.title().ends_with("2 put away")
@@ -394,7 +391,7 @@ test "u is a letter in an open search, and works once the proof is accepted" {
 fn Player.advice(edit self) -> Text { @list_lines()[1].replace("│", "").trim() }
 
 test "a search whose match is put away says so, and u brings back that one" {
-  var player = first_case()
+  var player = at_desk(3, 1)
   player.press_on("C6 S1", "d")
   _ = player.press("/fryer 1 sw")
   expect player.advice() == "1 match is put away. Press Esc to go back."
@@ -406,7 +403,7 @@ test "a search whose match is put away says so, and u brings back that one" {
 }
 
 test "so does a ledger, and u brings back nothing that the list doesn't match" {
-  var player = first_case()
+  var player = at_desk(3, 1)
   _ = player.press(right + right + "dddd")
   expect player.advice() == "4 matches are put away. Press u to bring one back."
   _ = player.press("u")
@@ -417,7 +414,7 @@ test "so does a ledger, and u brings back nothing that the list doesn't match" {
 
 test "any empty list says truly what it would have shown, and its advice works" (seed: u32) {
   set_time_limit(120s)
-  var player = Player.on_tour(seed, 1, tall), rng = random.new(seed)
+  var player = at_desk(seed, 1, tall), rng = random.new(seed)
   keys: List<Text> = [left, right, "t", "1", "2", "x", "uuu", "/zz\r", "/fryer\r", "/s1\r"]
   for _ in 0..4 {
     _ = player.press(keys[rng.below(keys.size)] + "d".repeat(player.game.audit.dealt.file.size))
@@ -429,7 +426,7 @@ test "any empty list says truly what it would have shown, and its advice works" 
       else => "{count} matches are put away."
     }
 
-    var searcher = Player.at(App { ..player.game, is_searching: true })
+    var searcher = Player.new(App { ..player.game, is_searching: true })
     expect searcher.advice() == "{fact} Press Esc to go back."
     if count == 0 {
       expect player.advice() == "{fact} Press x to clear the filters."
@@ -442,7 +439,7 @@ test "any empty list says truly what it would have shown, and its advice works" 
 }
 
 test "the same refused pins cost one star in a case, and another in the next" {
-  var player = first_case()
+  var player = at_desk(3, 1)
   player.press_on("C1 C2", " ")
   refusal = player.press("a")
   expect refusal.contains("could all be true") and refusal.contains("★★★★☆")
@@ -468,7 +465,7 @@ test "whatever comes between, refused pins get the same answer, and cost a star 
   seed: u32,
 ) {
   set_time_limit(120s)
-  var player = first_case(), rng = random.new(seed)
+  var player = at_desk(3, 1), rng = random.new(seed)
   var refusals = Map<Text, Text>(), stars = 5
 
   // Few enough that they come up again. The last two have a proof in them, and an irrelevant pin.

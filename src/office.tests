@@ -1,7 +1,8 @@
 import random
 import ./cases
 import ./chains
-import ./view { Player, down, escape, game_keys, model_sums, rows_with, sums_on, up }
+import ./player { Player, at_desk, down, escape, page_down, pasted_y, rows_with, up }
+import ./view { game_keys, model_sums, sums_on }
 
 // A proof of tour 11's last case, whose false entry is C20.
 const long_proof = "S4 S7 D6 C8 C20 C27 C29"
@@ -17,7 +18,7 @@ fn Player.accuse_with(edit self, names: Str) -> Text {
 }
 
 fn in_office(seed: u32, number: cases.CaseNumber, names: Str) -> Player {
-  var player = Player.on_tour(seed, number)
+  var player = at_desk(seed, number)
   expect player.accuse_with(names).contains("╭ The back office")
   player
 }
@@ -77,20 +78,20 @@ test "a wrong name costs a star, and the closing page gives both entries" {
 test "any key but y withdraws the question, and does nothing else" {
   var player = in_office(11, 6, long_proof)
   before = player.press(down + down)
-  key = each(escape, "\r", up, down, "n", "Y", "v", "h", "?", "q", "\t", "\x1b[200~y\x1b[201~")
+  key = each(escape, "\r", up, down, "n", "Y", "v", "h", "?", "q", "\t", pasted_y)
   expect player.press("\r" + key) == before and player.chosen() == "C27"
-  expect player.press("y") == before and not player.session.has_quit()
+  expect player.press("y") == before and not player.has_quit()
 }
 
 test "a single suspect skips the office, and counts as rightly named" {
-  var player = Player.on_tour(3, 2)
+  var player = at_desk(3, 2)
   screen = player.accuse_with("S2 S5 C5")
   expect screen.contains("The false entry is C5. You were right") and screen.contains("★★★★★")
   expect screen.contains("05:27 at best, 12 min short")
 }
 
 test "a wrong name doesn't take the last star, and the tour goes on" {
-  var player = Player.on_tour(3, 1)
+  var player = at_desk(3, 1)
   for names in ["S1 S2", "S3", "S4", "D1"] { _ = player.accuse_with(names) }
   expect player.press("bcb").contains("★☆☆☆☆")
   _ = player.accuse_with("C6 C11")
@@ -204,7 +205,7 @@ test "a look at an entry that was written too late mends the sums that start the
 }
 
 test "there's no camera before a proof, and its times stay out of the records" {
-  var player = Player.on_tour(11, 6)
+  var player = at_desk(11, 6)
   for keys in [" ", "b", "cb"] {
     screen = player.press(keys)
     before = copy player.game
@@ -212,7 +213,7 @@ test "there's no camera before a proof, and its times stay out of the records" {
   }
 
   _ = player.accuse_with(long_proof)
-  var unseen = Player { game: player.game, session: ui.Session.new((80, 24)) }
+  var unseen = Player.new(player.game)
   office = player.look_at("C20")
   for keys in [escape, "/C20\r", "1", "x", "s", "v", "x/05:44\r"] {
     expect player.press(keys) == unseen.press(keys)
@@ -228,7 +229,7 @@ test "there's no camera before a proof, and its times stay out of the records" {
 
 // Accuses with every record that's on a broken chain, which makes for the longest page.
 fn with_every_witness(seed: u32, number: cases.CaseNumber, size: (Int, Int)) -> Player {
-  var player = Player.on_tour(seed, number, size)
+  var player = at_desk(seed, number, size)
   broken = chains.all_chains(player.game.audit.dealt.file).filter(chain => chain.is_broken())
   for at in Set.of(broken.flat_map(chain => chain.links)) { player.game.audit.toggle_pin(at) }
   _ = player.press("a")
@@ -268,7 +269,7 @@ test "the arrows bring every row of a long page into view, and keep the chosen s
 test "Page Up and Page Down scroll without choosing, and a look shows its suspect again" {
   var player = with_every_witness(31, 2, (80, 24))
   first = player.chosen()
-  expect not player.press("\x1b[6~").contains("● {first} ")
+  expect not player.press(page_down).contains("● {first} ")
   expect times_of(player.press("v"), first) is not none
 }
 
@@ -291,7 +292,7 @@ test "each case has fresh looks, and the report marks and counts the right names
 
 // Pins some of the case's broken chains, in any order. Every proof is made of those.
 fn with_any_proof(seed: u32, number: cases.CaseNumber, size: (Int, Int)) -> Player {
-  var player = Player.on_tour(seed, number, size), rng = random.new(seed)
+  var player = at_desk(seed, number, size), rng = random.new(seed)
   broken = chains.all_chains(player.game.audit.dealt.file).filter(chain => chain.is_broken())
   some_chains = rng.sample(broken, 1 + rng.below(broken.size))
   var positions = Set.of(some_chains.flat_map(chain => chain.links)).keys()

@@ -1,5 +1,6 @@
 import ./app { Page }
-import ./view { Player, every_key, every_screen }
+import ./player { Player }
+import ./view { every_key, every_screen }
 
 // A proof with one suspect, which an accusation takes straight to the closing page.
 fn about_to_close(page: Page) -> App {
@@ -21,7 +22,7 @@ test "a key that shows a closing page or the report never leaves it, however oft
   set_time_limit(120s)
   for game in screens_to_try() {
     for key in every_key() {
-      var player = Player.at(game), shown: Page? = none
+      var player = Player.new(game), shown: Page? = none
       for _ in 0..3 {
         before = (player.game.page, player.game.leaflet)
         _ = player.press(key)
@@ -39,7 +40,7 @@ test "only n leaves a closing page, and only t leaves the report" {
   for game in screens_to_try().filter(is_an_outcome) {
     way_on = if game.page == :closed { "n" } else { "t" }
     for key in every_key() {
-      var player = Player.at(game)
+      var player = Player.new(game)
       _ = player.press(key)
       expect (player.game.page != game.page) == (key == way_on)
     }

@@ -1,41 +1,12 @@
-// A Session runs the view with no terminal.
 import random
-import extra/tui { Frame }
 import ./auditor
 import ./chains
 import ./handbook
+import ./player {
+  Player, at_desk, backspace, down, end, escape, home, left, page_down, page_up, pasted_y, right,
+  rows_with, shift_tab, up,
+}
 import ./records
-
-pub const up = "\x1b[A"
-pub const down = "\x1b[B"
-pub const right = "\x1b[C"
-pub const left = "\x1b[D"
-pub const escape = "\x1b"
-
-pub data Player { game: App, session: ui.Session }
-
-// Starts past the briefing.
-fn Player.new(number: Int = 1, size: (Int, Int) = (80, 24)) -> Player {
-  Player.on_tour(1, number, size)
-}
-
-pub fn Player.on_tour(seed: u32, number: Int, size: (Int, Int) = (80, 24)) -> Player {
-  Player { game: App { ..App.new(seed, number), page: :desk }, session: ui.Session.new(size) }
-}
-
-pub fn Player.frame(edit self) -> Frame {
-  @session.render((edit provider) => with ui.View = edit provider { show(edit @game) })
-}
-
-// Returns the text on the screen after these keys are typed.
-pub fn Player.press(edit self, keys: Str) -> Text {
-  @session.send_keys(keys, uses_alt: false)
-  @frame().text()
-}
-
-pub fn Player.cursor_row(edit self) -> Text { ui.highlighted_text(@frame()) }
-
-pub fn Player.pin(edit self, at: Size) -> Text { @press("x\x1b[H" + down.repeat(at) + " ") }
 
 fn Player.pin_solution(edit self) {
   for at in copy @game.audit.dealt.solution { _ = @pin(at) }
@@ -49,18 +20,8 @@ fn Player.close_case(edit self) -> Text {
   @press("\ry")
 }
 
-pub fn Player.choose(edit self, suspect: Str) {
-  _ = @press(up.repeat(@game.audit.pins.size))
-  for _ in 0..@game.audit.pins.size {
-    if @cursor_row().contains("● {suspect} ") { return }
-    _ = @press(down)
-  }
-
-  panic("{suspect} can't be chosen")
-}
-
 test "the links say what the handbook asks of the selected record" {
-  var player = Player.new()
+  var player = at_desk(1, 1)
   screen = player.press("")
   expect screen.contains("C1  05:13 ✓ Freezer 2 passed as cold by Kofi")
   expect screen.contains("2 Kofi        ← not ready until 5 min after S1 at 05:08 (rule 1)")
@@ -94,14 +55,8 @@ fn model_notes(file: [records.Record], readings: [auditor.Reading], at: Size) ->
   notes
 }
 
-// The rows that have this phrase, without their frames and padding.
-pub fn rows_with(screen: Str, phrase: Str) -> List<Text> {
-  rows = screen.lines().filter(row => row.contains(phrase))
-  rows.map(row => row.replace("│", " ").words().list().join(" "))
-}
-
 fn check_notes(seed: u32, number: cases.CaseNumber) {
-  var player = Player.on_tour(seed, number)
+  var player = at_desk(seed, number)
   file = copy player.game.audit.dealt.file
   readings = file.map(auditor.read_record)
   for at in 0..file.size {
@@ -126,49 +81,49 @@ test "so are those of a whole tour, with its freezers that have two warm reading
 }
 
 test "a number follows a link, and Esc or Backspace goes back" {
-  var player = Player.new()
+  var player = at_desk(1, 1)
   expect player.press("2").contains("╭ Kofi · ")
   expect player.cursor_row().contains("S1  05:08   Kofi badged in")
   expect player.press("2").contains("╭ Kofi › Near 05:08 · ")
-  expect player.press(each(escape, "\x7f").repeat(2)).contains("╭ Records · 32 of 32")
+  expect player.press(each(escape, backspace).repeat(2)).contains("╭ Records · 32 of 32")
   expect player.cursor_row().contains("C1 ")
 }
 
 test "a link with no wait says how many other records it leads to" {
-  var player = Player.new()
+  var player = at_desk(1, 1)
   expect player.press("").contains("3 Near 05:13  3 other records within 10 min")
   expect player.press("3").contains("╭ Near 05:13 · 4 of 32")
 }
 
 test "the arrows turn through the ledgers, and s sorts by time" {
-  var player = Player.new()
+  var player = at_desk(1, 1)
   expect player.press(right + right).contains("[Staff]") and player.cursor_row().contains("S1 ")
   expect player.press(left.repeat(3)).contains("[Receipts]")
-  expect player.press("xs\x1b[H").contains("by time") and player.cursor_row().contains("F1  04:52")
+  expect player.press("xs" + home).contains("by time") and player.cursor_row().contains("F1  04:52")
 }
 
 test "a search takes every letter, and can be kept or cleared" {
-  var player = Player.new()
-  expect player.press("/qx1").contains("No records match") and not player.session.has_quit()
+  var player = at_desk(1, 1)
+  expect player.press("/qx1").contains("No records match") and not player.has_quit()
   expect player.press(escape).contains("32 of 32")
   expect player.press("2/fryer\r").contains("with “fryer” · 5 of 32")
   expect player.press(escape).contains("╭ Kofi · ")
 }
 
 test "a search for one freezer doesn't list the other" {
-  var player = Player.new()
+  var player = at_desk(1, 1)
   screen = player.press("/Freezer 1")
   expect screen.contains("Freezer 1 passed") and not screen.contains("Freezer 2")
 }
 
 test "when nothing matches, the key that's advised brings the records back" {
-  var player = Player.new()
+  var player = at_desk(1, 1)
   key = words_after(player.press(each("/zz", "/zz\r")), "No records match. Press")[0]
   expect player.press(if key == "Esc" { escape } else { key }).contains("32 of 32")
 }
 
 test "pins show in the list, and come off on the board" {
-  var player = Player.new()
+  var player = at_desk(1, 1)
   screen = player.press(" 2 ")
   expect screen.contains("● S1 ") and screen.contains("Pinned: C1 S1")
   expect player.press("b").contains("Kofi needs 5 min after S1 (rule 1): 05:13 at best")
@@ -210,7 +165,7 @@ pub fn sums_on(screen: Str) -> List<Text> {
 
 test "the board's sums are those that the model would write" (seed: u32, percent: u8) {
   set_time_limit(120s)
-  var player = Player.on_tour(seed, 2 + seed % 3, (80, 250)), rng = random.new(seed)
+  var player = at_desk(seed, 2 + seed % 3, (80, 250)), rng = random.new(seed)
   file = copy player.game.audit.dealt.file
   pins =
     rng.sample(List.filled_by(file.size, at => Size(at)), file.size * (100 - percent % 100) / 100)
@@ -222,7 +177,7 @@ test "the board's sums are those that the model would write" (seed: u32, percent
 
 test "the closing page marks just the sums that break, whichever witnesses are pinned" (seed: u32) {
   set_time_limit(120s)
-  var player = Player.on_tour(seed, 1 + seed % 4, (80, 250))
+  var player = at_desk(seed, 1 + seed % 4, (80, 250))
   file = copy player.game.audit.dealt.file
   broken = chains.all_chains(file).filter(chain => chain.is_broken())
   pins = Set.of(broken.flat_map(chain => chain.links)).keys()
@@ -233,7 +188,7 @@ test "the closing page marks just the sums that break, whichever witnesses are p
 }
 
 test "a refusal says why, until the next key" {
-  var player = Player.new()
+  var player = at_desk(1, 1)
   expect player.press(" a").contains("Pin at least two") and player.game.audit.stars == 5
   screen = player.press("2 a")
   expect screen.contains("could all be true") and screen.contains("★★★★☆")
@@ -241,12 +196,12 @@ test "a refusal says why, until the next key" {
 }
 
 test "the board doesn't mark the broken rule, and the closing page does" {
-  var player = Player.new(each(1..=cases.last_case))
+  var player = at_desk(1, each(1..=cases.last_case))
   player.pin_solution()
   expect not player.press("b").contains("✗")
   forged = records.reference(player.game.audit.dealt.file, player.game.audit.dealt.forged)
   expect player.close_case().contains("The false entry is {forged}. You were right")
-  expect player.press("\x1b[F").contains("min short")
+  expect player.press(end).contains("min short")
 }
 
 // The words of the row that begins with this label.
@@ -256,7 +211,7 @@ fn words_after(screen: Str, label: Str) -> List<Text> {
 }
 
 fn check_confession(seed: u32, number: cases.CaseNumber) {
-  var player = Player.on_tour(seed, number)
+  var player = at_desk(seed, number)
   for at in copy player.game.audit.dealt.solution { player.game.audit.toggle_pin(at) }
   screen = player.close_case()
   (said, truth) = (words_after(screen, "It says"), words_after(screen, "In truth"))
@@ -281,7 +236,7 @@ test "the truth of an entry with no time has no time either" {
 }
 
 test "a proof is refused until its irrelevant pin is gone" {
-  var player = Player.new(2)
+  var player = at_desk(1, 2)
   player.pin_solution()
   _ = player.pin(0)
   expect player.press("a").contains("1 pin is irrelevant")
@@ -290,14 +245,14 @@ test "a proof is refused until its irrelevant pin is gone" {
 }
 
 test "a refusal counts every irrelevant pin" {
-  var player = Player.new(2)
+  var player = at_desk(1, 2)
   player.pin_solution()
   for at in [0, 1] { _ = player.pin(at) }
   expect player.press("a").contains("2 pins are irrelevant")
 }
 
 test "the whole handbook can be read, and leaves the page as it was" {
-  var player = Player.new()
+  var player = at_desk(1, 1)
   before = player.press("2 ")
   words = player.press("h").replace("│", " ").words().list().join(" ")
   expect words.contains(each(handbook.Rule.all).text())
@@ -306,12 +261,12 @@ test "the whole handbook can be read, and leaves the page as it was" {
 }
 
 test "the keys say what a nudge costs" {
-  var player = Player.new()
+  var player = at_desk(1, 1)
   expect rows_with(player.press("?"), " ").join(" ").contains("a proof and costs a star")
 }
 
 test "the briefing and the keys tell of the office, and need no scrolling at 80 by 24" {
-  var player = Player { ..Player.new(), game: App.new(u32(each(0..12)), 2) }
+  var player = Player.new(App.new(u32(each(0..12)), 2))
   briefing = rows_with(player.press(""), " ").join(" ")
   expect briefing.contains("two looks at the kitchen camera and name the false entry")
   expect briefing.contains("one written time to the next.")
@@ -323,7 +278,7 @@ test "the briefing and the keys tell of the office, and need no scrolling at 80 
 }
 
 test "a tour runs through six briefings to a report, and then starts again" {
-  var player = Player { ..Player.new(), game: App.new(1, 1) }
+  var player = Player.new(App.new(1, 1))
   for number in 1..=6 {
     expect player.press("").contains("takes {number + 1} records")
     _ = player.press(if number == 2 { "\r " + down + " abcb" } else { "\r" })
@@ -339,7 +294,7 @@ test "a tour runs through six briefings to a report, and then starts again" {
 }
 
 test "a tour that began at a later case is ranked on the cases that were played" {
-  var player = Player.new(cases.last_case)
+  var player = at_desk(1, cases.last_case)
   player.pin_solution()
   _ = player.close_case()
   screen = player.press("n")
@@ -347,13 +302,13 @@ test "a tour that began at a later case is ranked on the cases that were played"
 }
 
 test "t follows the tip-off" {
-  var player = Player.new(3)
+  var player = at_desk(1, 3)
   expect player.press("t").contains("╭ {player.game.audit.dealt.tip.title()} · ")
 }
 
 test "a player who's stuck can finish any case by nudges" {
   number = each(1..=cases.last_case)
-  var player = Player.new(number)
+  var player = at_desk(1, number)
   expect player.press("/zz\r" + "n ".repeat(number + 1)).contains("●!")
   expect player.press("n").contains("a whole proof")
   expect player.close_case().contains("Case closed")
@@ -367,7 +322,7 @@ pub const game_keys: List<Text> = [
   escape,
   "\r",
   "\t",
-  "\x1b[F",
+  end,
   " ",
   "1",
   "2",
@@ -396,7 +351,7 @@ test "only the keys for pins change them, at any size of screen" (
   rows: u8,
 ) {
   set_time_limit(120s)
-  var player = Player.new(2, (columns % 100, rows % 40))
+  var player = at_desk(1, 2, (columns % 100, rows % 40))
   player.game.audit.toggle_pin(0)
   for choice in choices {
     key = game_keys[choice % game_keys.size]
@@ -428,7 +383,7 @@ fn typed_keys_on(screen: Str) -> List<Text> {
 
 test "the screen offers no key that an open search would take as text" (choices: List<u8>) {
   set_time_limit(120s)
-  var player = Player.new()
+  var player = at_desk(1, 1)
   expect Set.of(typed_keys_on(player.press(""))).has_all(Set.of(["1", "t", "n", "b", "d", "u"]))
   for key in ["/"] + choices.map(choice => game_keys[choice % game_keys.size]) {
     screen = player.press(key)
@@ -441,45 +396,45 @@ fn Player.check_nothing_is_cut(edit self, keys: Str) { expect rows_with(@press(k
 test "no page of a case has words cut off at 80 by 24" (seed: u32) {
   set_time_limit(120s)
   number = 1 + seed % cases.last_case
-  var player = Player { game: App.new(seed, number), session: ui.Session.new((80, 24)) }
-  for keys in ["", "h", "?", escape, "\r", "a", "t", "1", "s", "/", "zz", escape, "x\x1b[H"] {
+  var player = Player.new(App.new(seed, number))
+  for keys in ["", "h", "?", escape, "\r", "a", "t", "1", "s", "/", "zz", escape, "x" + home] {
     player.check_nothing_is_cut(keys)
   }
 
-  for keys in ["d".repeat(10), "t", "1", "1", "s", "/", "zz", escape, "x\x1b[H"] {
+  for keys in ["d".repeat(10), "t", "1", "1", "s", "/", "zz", escape, "x" + home] {
     player.check_nothing_is_cut(keys)
   }
 
   for _ in 1..player.game.audit.dealt.file.size { player.check_nothing_is_cut(down) }
   for _ in 0..=number { player.check_nothing_is_cut("n ") }
-  for keys in ["n", "b", "\x1b[F", "a"] { player.check_nothing_is_cut(keys) }
+  for keys in ["n", "b", end, "a"] { player.check_nothing_is_cut(keys) }
   if player.game.page == :office {
     for keys in ["v", escape, "b", down, "v", down, "v", "\r", "y"] {
       player.check_nothing_is_cut(keys)
     }
   }
 
-  for keys in ["\x1b[F", "n"] { player.check_nothing_is_cut(keys) }
+  for keys in [end, "n"] { player.check_nothing_is_cut(keys) }
   expect player.game.results.size == 1
 }
 
 const quit_question = "Quit? Nothing is saved."
 
 test "a slip onto q only asks, and y quits" {
-  var player = Player.on_tour(3, 1)
+  var player = at_desk(3, 1)
   before = player.press(" ")
-  expect player.press("q").contains(quit_question) and not player.session.has_quit()
+  expect player.press("q").contains(quit_question) and not player.has_quit()
   expect player.press("n") == before and player.game.audit.hinted == []
   expect before.contains("Pinned: C1 ") and before.contains("★★★★★")
-  expect player.press("qqq").contains(quit_question) and not player.session.has_quit()
+  expect player.press("qqq").contains(quit_question) and not player.has_quit()
   _ = player.press("y")
-  expect player.session.has_quit()
+  expect player.has_quit()
 }
 
 // The game at each page of a tour's last case, bare and under each leaflet. Also in an open search,
 // and at the naming question.
 pub fn every_screen() -> List<App> {
-  var player = Player { game: App.new(11, 6), session: ui.Session.new((80, 24)) }
+  var player = Player.new(App.new(11, 6))
   var games = List<App>()
   for keys in ["", "\r d", "/", escape + "bc", "b" + "n ".repeat(7) + "a", escape, "b\r", "y"] {
     _ = player.press(keys)
@@ -499,19 +454,17 @@ pub fn every_screen() -> List<App> {
 // All that can be typed, apart from what's for the terminal, and a y that's pasted.
 pub fn every_key() -> List<Text> {
   typed = List.filled_by(95, at => "{Char(u8(' ' + at))}")
-  others: List<Text> = ["\x7f", "\x1b[H", "\x1b[5~", "\x1b[6~", "\x1b[Z", "\x1b[200~y\x1b[201~"]
+  others: List<Text> = [backspace, home, page_up, page_down, shift_tab, pasted_y]
   Set.of(typed + game_keys + others).keys()
 }
-
-pub fn Player.at(take game: App) -> Player { Player { game, session: ui.Session.new((80, 24)) } }
 
 test "no key quits from any screen, however often it's repeated" {
   set_time_limit(120s)
   for game in every_screen() {
     for key in every_key() {
-      var player = Player.at(game)
+      var player = Player.new(game)
       _ = player.press(key.repeat(4))
-      expect not player.session.has_quit()
+      expect not player.has_quit()
     }
   }
 }
@@ -519,21 +472,21 @@ test "no key quits from any screen, however often it's repeated" {
 test "q asks wherever it's a key, y then quits, and any other key only withdraws the question" {
   set_time_limit(120s)
   for game in every_screen().filter(each => not each.is_searching and not each.is_confirming) {
-    var player = Player.at(game)
+    var player = Player.new(game)
     before = (player.press(down.repeat(15)), player.cursor_row(), copy player.game)
     for key in every_key().filter(each => each != "y") {
       expect player.press("q").contains(quit_question)
       expect (player.press(key), player.cursor_row(), player.game) == before
     }
 
-    expect not player.session.has_quit()
+    expect not player.has_quit()
     _ = player.press("qy")
-    expect player.session.has_quit() and player.game.case_to_resume() == game.case_to_resume()
+    expect player.has_quit() and player.game.case_to_resume() == game.case_to_resume()
   }
 }
 
 test "a click does nothing while it asks, and a redraw withdraws the question" {
-  var player = Player.on_tour(3, 1)
+  var player = at_desk(3, 1)
   click = "\x1b[<0;10;6M\x1b[<0;10;6m"
   before = player.press("")
   expect player.press("q" + click).contains(quit_question)
