@@ -3,47 +3,6 @@ import ./browser { Browser }
 import ./player { Player, at_desk, down, end, escape, home, left, right, up }
 import ./view
 
-// The screen's lines from the list's title to its last row.
-fn Player.list_lines(edit self) -> List<Text> {
-  lines = @press("").lines()
-  last = lines.find_where(line => line.starts_with("╰")) else panic("the list has a frame")
-  lines[2..last].map(line => "{line}")
-}
-
-fn Player.title(edit self) -> Text {
-  @list_lines()[0].trim_prefix("╭ ").cut_text(" ─").0.trim_suffix(" ╮")
-}
-
-fn reference_on(row: Str) -> Text {
-  row.replace("│", " ").replace("●", " ").replace("!", " ").words().first() else ""
-}
-
-// The references that are in view.
-fn Player.listed(edit self) -> List<Text> {
-  rows = @list_lines()[1..].filter(line => line.contains(":"))
-  rows.map(row => reference_on(row))
-}
-
-fn Player.cursor(edit self) -> Text { reference_on(@cursor_row()) }
-
-// Moves within the list. Unlike `pin`, this doesn't press x, which would clear the filters.
-fn Player.move_to(edit self, name: Str) {
-  _ = @press(home)
-  for _ in 0..@game.audit.dealt.file.size {
-    if @cursor() == name { return }
-    _ = @press(down)
-  }
-
-  panic("{name} isn't listed")
-}
-
-fn Player.press_on(edit self, names: Str, key: Str) {
-  for name in names.words() {
-    @move_to(name)
-    _ = @press(key)
-  }
-}
-
 test "d puts a record away for free, and the cursor goes to the one below" {
   var player = at_desk(3, 1)
   expect player.title() == "Records · 33 of 33"
@@ -121,7 +80,7 @@ test "records stay away through the board and the office, but not into the next 
   _ = player.press("d")
   expect player.title() == "Records · 31 of 33 · 2 put away"
   _ = player.press("b")
-  player.choose("C11")
+  player.move_to("C11")
   screen = player.press("\ry")
   expect screen.contains("The false entry is C11. You were right.") and screen.contains("★★★★★")
   _ = player.press("n\r")
@@ -387,9 +346,6 @@ test "u is a letter in an open search, and works once the proof is accepted" {
   expect player.title() == "Records · 32 of 33 · 1 put away"
 }
 
-// What an empty list says in place of its rows.
-fn Player.advice(edit self) -> Text { @list_lines()[1].replace("│", "").trim() }
-
 test "a search whose match is put away says so, and u brings back that one" {
   var player = at_desk(3, 1)
   player.press_on("C6 S1", "d")
@@ -455,7 +411,7 @@ test "the same refused pins cost one star in a case, and another in the next" {
   _ = player.press("cb")
   player.press_on("C6 C11", " ")
   _ = player.press("a")
-  player.choose("C11")
+  player.move_to("C11")
   expect player.press("\ryn\r").contains("★★★★★")
   player.press_on("C1 C2", " ")
   expect player.press("a").contains("★★★★☆")
@@ -469,13 +425,13 @@ test "whatever comes between, refused pins get the same answer, and cost a star 
   var refusals = Map<Text, Text>(), stars = 5
 
   // Few enough that they come up again. The last two have a proof in them, and an irrelevant pin.
-  sets: List<List<Size>> = [[0, 1], [0, 1, 2], [1, 2], [0, 5, 10], [0, 1, 5, 10]]
+  sets: List<Text> = ["C1 C2", "C1 C2 C3", "C2 C3", "C1 C6 C11", "C1 C2 C6 C11"]
   for _ in 0..8 {
-    var pins = copy sets[rng.below(sets.size)]
-    name = "{pins}"
+    name = sets[rng.below(sets.size)]
+    var pins = name.words().list()
     rng.shuffle(edit pins)
     _ = player.press("bcb")
-    for at in pins { _ = player.pin(at) }
+    player.press_on(pins.join(" "), " ")
     _ = player.press(if rng.below(2) == 0 { "a" } else { "bab" })
     if not refusals.has(name) { stars = max(stars - 1, 1) }
     expect player.game.audit.stars == stars

@@ -1,36 +1,18 @@
 import random
 import ./cases
 import ./chains
-import ./player { Player, at_desk, down, escape, page_down, pasted_y, rows_with, up }
+import ./player {
+  Player, at_desk, down, escape, in_office, long_proof, name_on, page_down, pasted_y, prose,
+  rows_with, up, words_after,
+}
 import ./view { game_keys, model_sums, sums_on }
-
-// A proof of tour 11's last case, whose false entry is C20.
-const long_proof = "S4 S7 D6 C8 C20 C27 C29"
-
-fn Player.accuse_with(edit self, names: Str) -> Text {
-  file = copy @game.audit.dealt.file
-  references = List.filled_by(file.size, at => records.reference(file, at))
-  for name in names.words() {
-    _ = @pin(references.find_where(each => each == name) else panic("there's no {name}"))
-  }
-
-  @press("a")
-}
-
-fn in_office(seed: u32, number: cases.CaseNumber, names: Str) -> Player {
-  var player = at_desk(seed, number)
-  expect player.accuse_with(names).contains("╭ The back office")
-  player
-}
-
-fn Player.chosen(edit self) -> Text { @cursor_row().words().get(1) else panic("nothing is chosen") }
 
 // What's chosen at first, and after each of these keys.
 fn Player.choices(edit self, keys: [Str]) -> Text {
-  var names = @chosen()
+  var names = @cursor()
   for key in keys {
     _ = @press(key)
-    names += " {@chosen()}"
+    names += " {@cursor()}"
   }
 
   names
@@ -48,7 +30,7 @@ test "a receipt can't be chosen" {
 
 test "the office says what can be false, and what a wrong name costs" {
   var player = in_office(11, 6, long_proof)
-  words = rows_with(player.press(""), " ").join(" ")
+  words = prose(player.press(""))
   expect words.contains("one detail is false: the time, the signer or a thing used")
   expect words.contains("never the thing that the job made or started")
   expect words.contains("A wrong name costs a star")
@@ -58,7 +40,7 @@ test "h and ? work in the office, and leave it as it was" {
   var player = in_office(11, 6, long_proof)
   before = player.press(down)
   expect player.press("h").contains("Opening Handbook") and player.press("?").contains("╭ Keys")
-  expect player.press(each(escape, "\r")) == before and player.chosen() == "C20"
+  expect player.press(each(escape, "\r")) == before and player.cursor() == "C20"
 }
 
 test "the right name keeps five stars" {
@@ -79,23 +61,26 @@ test "any key but y withdraws the question, and does nothing else" {
   var player = in_office(11, 6, long_proof)
   before = player.press(down + down)
   key = each(escape, "\r", up, down, "n", "Y", "v", "h", "?", "q", "\t", pasted_y)
-  expect player.press("\r" + key) == before and player.chosen() == "C27"
+  expect player.press("\r" + key) == before and player.cursor() == "C27"
   expect player.press("y") == before and not player.has_quit()
 }
 
 test "a single suspect skips the office, and counts as rightly named" {
   var player = at_desk(3, 2)
-  screen = player.accuse_with("S2 S5 C5")
+  player.press_on("S2 S5 C5", " ")
+  screen = player.press("a")
   expect screen.contains("The false entry is C5. You were right") and screen.contains("★★★★★")
   expect screen.contains("05:27 at best, 12 min short")
 }
 
 test "a wrong name doesn't take the last star, and the tour goes on" {
   var player = at_desk(3, 1)
-  for names in ["S1 S2", "S3", "S4", "D1"] { _ = player.accuse_with(names) }
+  player.press_on("S1", " ")
+  player.press_on("S2 S3 S4 D1", " a")  // Each pin makes a new set to refuse.
   expect player.press("bcb").contains("★☆☆☆☆")
-  _ = player.accuse_with("C6 C11")
-  player.choose("C6")
+  player.press_on("C6 C11", " ")
+  _ = player.press("a")
+  player.move_to("C6")
   screen = player.press("\ry")
   expect screen.contains("The false entry is C11. You named C6") and screen.contains("★☆☆☆☆")
   expect player.press("n").contains("Case 2 of 6")
@@ -106,7 +91,7 @@ test "Esc leaves for the records, and a or b comes back to the office as it was"
   before = player.press(down)
   expect player.press(escape).contains("╭ Records")
   expect player.press("t").contains("╭ Bin 41") and player.press("/ab\r").contains("with “ab”")
-  expect player.press(each("a", "b")) == before and player.chosen() == "C20"
+  expect player.press(each("a", "b")) == before and player.cursor() == "C20"
 }
 
 test "the records then neither offer nor take the keys for pins and nudges" {
@@ -121,7 +106,7 @@ test "the records then neither offer nor take the keys for pins and nudges" {
 }
 
 fn Player.look_at(edit self, suspect: Str) -> Text {
-  @choose(suspect)
+  @move_to(suspect)
   @press("v")
 }
 
@@ -156,7 +141,7 @@ test "two looks move the broken mark to the false entry" {
   expect sums_above(screen, "C8") == ["05:38 at best", "05:44 at best"]
   expect sums_above(screen, "C20") == ["✗ 05:58 at best, 14 min short"]
 
-  player.choose("C20")
+  player.move_to("C20")
   screen = player.press("\ry")
   expect screen.contains("You were right.") and screen.contains("★★★★★")
   expect sums_above(screen, "C29") == ["✗ 06:08 at best, 6 min short"]
@@ -182,7 +167,7 @@ test "a second look at one entry uses none, and a third entry is refused" {
     and times_of(screen, "C8") is none
     and player.game.audit == before
 
-  player.choose("C27")
+  player.move_to("C27")
   screen = player.press("\r" + escape)
   expect screen.contains("╭ The back office") and player.game.audit == before
   screen = player.press("\ry")
@@ -212,7 +197,8 @@ test "there's no camera before a proof, and its times stay out of the records" {
     expect player.press("v") == screen and player.game == before
   }
 
-  _ = player.accuse_with(long_proof)
+  player.press_on(long_proof, " ")
+  _ = player.press("a")
   var unseen = Player.new(player.game)
   office = player.look_at("C20")
   for keys in [escape, "/C20\r", "1", "x", "s", "v", "x/05:44\r"] {
@@ -253,7 +239,7 @@ test "the arrows bring every row of a long page into view, and keep the chosen s
   for _ in 1..player.game.audit.suspects().size {
     seen.extend(page_rows(player.press(down)))
     _ = tall.press(down)
-    expect player.chosen() == tall.chosen()
+    expect player.cursor() == tall.cursor()
 
     // It's in view on coming back, too.
     expect player.press("") == player.press(each("hh", escape + "b"))
@@ -268,7 +254,7 @@ test "the arrows bring every row of a long page into view, and keep the chosen s
 
 test "Page Up and Page Down scroll without choosing, and a look shows its suspect again" {
   var player = with_every_witness(31, 2, (80, 24))
-  first = player.chosen()
+  first = player.cursor()
   expect not player.press(page_down).contains("● {first} ")
   expect times_of(player.press("v"), first) is not none
 }
@@ -278,9 +264,10 @@ test "each case has fresh looks, and the report marks and counts the right names
   expect times_of(player.look_at("C8"), "C8") is some(times) and times.ends_with("05:35 on camera")
   _ = player.press("\ryn\r")
 
-  var screen = player.accuse_with(long_proof)
+  player.press_on(long_proof, " ")
+  var screen = player.press("a")
   expect screen.contains("2 looks left") and not screen.contains("on camera")
-  player.choose("C27")
+  player.move_to("C27")
   screen = player.press("\ryn")
   [fifth, sixth] =
     rows_with(screen, "ly named ").filter(row => row.contains("★")) else panic("{screen}")
@@ -301,28 +288,23 @@ fn with_any_proof(seed: u32, number: cases.CaseNumber, size: (Int, Int)) -> Play
   player
 }
 
-fn pin_names(screen: Str) -> List<Text> {
-  rows_with(screen, "●").map(row => "{row.words().list()[1]}")
-}
+fn pin_names(screen: Str) -> List<Text> { rows_with(screen, "●").map(row => name_on(row)) }
 
 // The checklist entries that a broken sum rests on, from the top, by the screen's words alone.
 fn entries_behind_the_mark(screen: Str) -> List<Text> {
   sums = sums_on(screen)
   var sum = sums.first_where(each => each.starts_with("✗")) else panic("no sum is broken")
-  var path: List<Text> = [word_after(sum, " for ")]
+  var path: List<Text> = [words_after(sum, " for ")[0]]
   for _ in sums {
-    origin = word_after(sum, " after ")
+    origin = words_after(sum, " after ")[0]
     path.insert(0, origin)
     if not screen.contains("● {origin.pad_end(4)}--:--") { break }
     above = sums.filter(each => each.ends_with(" for {origin}") and each.contains("at best"))
-    sum = above.max_by(each => word_after(each, "): ")) else panic("its time came from somewhere")
+    sum = above.max_by(each => words_after(each, "): ")[0])
+      else panic("its time came from somewhere")
   }
 
   path.filter(name => name.starts_with("C"))
-}
-
-fn word_after(text: Str, phrase: Str) -> Text {
-  text.cut_text(phrase).1?.words().first() else panic("nothing follows {phrase} in {text}")
 }
 
 // Each look halves the entries. A time that differs, or a broken sum above the entry, puts the lie
@@ -343,7 +325,7 @@ fn check_deduction(seed: u32, number: cases.CaseNumber) {
       entries = if is_at_or_above { entries[..=middle] } else { entries[middle + 1..] }
     }
 
-    player.choose(entries[0])
+    player.move_to(entries[0])
     screen = player.press("\ry")
   }
 
@@ -378,7 +360,7 @@ test "whatever is looked up, the sums are the model's, and no pin moves or stand
   suspects = on_board.filter(name => name.starts_with("C"))
   expect player.press("a").contains("╭ The back office") == (suspects.size > 1)
   if suspects.size == 1 { return }
-  expect player.chosen() == suspects[0]
+  expect player.cursor() == suspects[0]
 
   var file = copy dealt.file
   for at in rng.sample(player.game.audit.suspects(), 2) {
@@ -422,7 +404,7 @@ test "no keys change a proof's pins, cost a star before the name or give a third
 
 test "Enter after y leaves the verdict in view, and n goes on to the next briefing" {
   var player = in_office(3, 1, "C6 C11")
-  player.choose("C11")
+  player.move_to("C11")
   expect player.press("\ry\r\r").contains("The false entry is C11. You were right.")
   screen = player.press("nnn")
   expect screen.contains("Case 2 of 6") and screen.contains("takes 3 records")
@@ -431,7 +413,7 @@ test "Enter after y leaves the verdict in view, and n goes on to the next briefi
 
 test "neither n nor Enter passes over the report, and t starts the next tour" {
   var player = in_office(11, 6, long_proof)
-  player.choose("C20")
+  player.move_to("C20")
   expect player.press("\ry").contains(" n your report")
   report = player.press("nnn\r")
   expect report.contains("5 of 5 stars") and report.contains(" t start a new tour")

@@ -4,21 +4,9 @@ import ./chains
 import ./handbook
 import ./player {
   Player, at_desk, backspace, down, end, escape, home, left, page_down, page_up, pasted_y, right,
-  rows_with, shift_tab, up,
+  prose, rows_with, shift_tab, up, words_after,
 }
 import ./records
-
-fn Player.pin_solution(edit self) {
-  for at in copy @game.audit.dealt.solution { _ = @pin(at) }
-}
-
-// Accuses with a proof, and names the false entry if that leads to the office.
-fn Player.close_case(edit self) -> Text {
-  screen = @press("a")
-  if @game.page != :office { return screen }
-  @choose(records.reference(@game.audit.dealt.file, @game.audit.dealt.forged))
-  @press("\ry")
-}
 
 test "the links say what the handbook asks of the selected record" {
   var player = at_desk(1, 1)
@@ -204,15 +192,9 @@ test "the board doesn't mark the broken rule, and the closing page does" {
   expect player.press(end).contains("min short")
 }
 
-// The words of the row that begins with this label.
-fn words_after(screen: Str, label: Str) -> List<Text> {
-  (_, some(rest)) = screen.cut_text(label) else panic("no {label} in {screen}")
-  rest.cut_text("│").0.words().map(word => "{word}")
-}
-
 fn check_confession(seed: u32, number: cases.CaseNumber) {
   var player = at_desk(seed, number)
-  for at in copy player.game.audit.dealt.solution { player.game.audit.toggle_pin(at) }
+  player.pin_solution()
   screen = player.close_case()
   (said, truth) = (words_after(screen, "It says"), words_after(screen, "In truth"))
   expect said.size == truth.size
@@ -222,7 +204,7 @@ fn check_confession(seed: u32, number: cases.CaseNumber) {
   entry = dealt.file[dealt.forged]
   expect said.join(" ") == "{entry.time_text()} {entry.text()}"
   expect truth.join(" ") == "{dealt.truth.time_text()} {dealt.truth.text()}"
-  expect rows_with(screen, " ").join(" ").contains(story.confession(dealt.lie))
+  expect prose(screen).contains(story.confession(dealt.lie))
 }
 
 test "the closing page's truth differs from the false entry in one word" (seed: u32) {
@@ -238,7 +220,7 @@ test "the truth of an entry with no time has no time either" {
 test "a proof is refused until its irrelevant pin is gone" {
   var player = at_desk(1, 2)
   player.pin_solution()
-  _ = player.pin(0)
+  player.press_on("C1", " ")
   expect player.press("a").contains("1 pin is irrelevant")
   _ = player.press(" ")
   expect player.close_case().contains("Case closed")
@@ -247,14 +229,14 @@ test "a proof is refused until its irrelevant pin is gone" {
 test "a refusal counts every irrelevant pin" {
   var player = at_desk(1, 2)
   player.pin_solution()
-  for at in [0, 1] { _ = player.pin(at) }
+  player.press_on("C1 C2", " ")
   expect player.press("a").contains("2 pins are irrelevant")
 }
 
 test "the whole handbook can be read, and leaves the page as it was" {
   var player = at_desk(1, 1)
   before = player.press("2 ")
-  words = player.press("h").replace("│", " ").words().list().join(" ")
+  words = prose(player.press("h"))
   expect words.contains(each(handbook.Rule.all).text())
   expect player.press("?").contains("Pin or unpin")
   expect player.press(escape) == before
@@ -262,12 +244,12 @@ test "the whole handbook can be read, and leaves the page as it was" {
 
 test "the keys say what a nudge costs" {
   var player = at_desk(1, 1)
-  expect rows_with(player.press("?"), " ").join(" ").contains("a proof and costs a star")
+  expect prose(player.press("?")).contains("a proof and costs a star")
 }
 
 test "the briefing and the keys tell of the office, and need no scrolling at 80 by 24" {
   var player = Player.new(App.new(u32(each(0..12)), 2))
-  briefing = rows_with(player.press(""), " ").join(" ")
+  briefing = prose(player.press(""))
   expect briefing.contains("two looks at the kitchen camera and name the false entry")
   expect briefing.contains("one written time to the next.")
 
