@@ -33,8 +33,7 @@ fn check_case(seed: u32, number: CaseNumber) {
   expect judge.judge(dealt.file) is :cluttered(_)
 
   // Every witness may be pinned at once, but no other record can be added to them.
-  broken = chains.all_chains(dealt.file).filter(chain => chain.is_broken())
-  witnesses = pick(dealt.file, Set.of(broken.flat_map(chain => chain.links)).keys())
+  witnesses = pick(dealt.file, chains.witnesses_in(dealt.file))
   expect judge.judge(witnesses) == :proof
   for record in dealt.file {
     expect witnesses.has(record) or judge.judge(witnesses + [record]) == :cluttered(1)
@@ -63,9 +62,9 @@ test "the judge and the model agree on whether any pins disagree" (seed: u32, pi
   expect (judge.judge(pins) != :consistent) == auditor.disagree(pins)
 
   // The relevant pins are exactly those on a broken chain.
-  broken = chains.all_chains(pins).filter(chain => chain.is_broken())
-  spare = pins.size - Set.of(broken.flat_map(chain => chain.links)).size
-  if not broken.is_empty() {
+  relevant = chains.witnesses_in(pins)
+  spare = pins.size - relevant.size
+  if not relevant.is_empty() {
     expect judge.judge(pins) == if spare == 0 { :proof } else { :cluttered(spare) }
   }
 }

@@ -216,8 +216,7 @@ test "there's no camera before a proof, and its times stay out of the records" {
 // Accuses with every record that's on a broken chain, which makes for the longest page.
 fn with_every_witness(seed: u32, number: cases.CaseNumber, size: (Int, Int)) -> Player {
   var player = at_desk(seed, number, size)
-  broken = chains.all_chains(player.game.audit.dealt.file).filter(chain => chain.is_broken())
-  for at in Set.of(broken.flat_map(chain => chain.links)) { player.game.audit.toggle_pin(at) }
+  for at in chains.witnesses_in(player.game.audit.dealt.file) { player.game.audit.toggle_pin(at) }
   _ = player.press("a")
   player
 }
@@ -280,9 +279,8 @@ test "each case has fresh looks, and the report marks and counts the right names
 // Pins some of the case's broken chains, in any order. Every proof is made of those.
 fn with_any_proof(seed: u32, number: cases.CaseNumber, size: (Int, Int)) -> Player {
   var player = at_desk(seed, number, size), rng = random.new(seed)
-  broken = chains.all_chains(player.game.audit.dealt.file).filter(chain => chain.is_broken())
-  some_chains = rng.sample(broken, 1 + rng.below(broken.size))
-  var positions = Set.of(some_chains.flat_map(chain => chain.links)).keys()
+  broken = chains.broken_in(player.game.audit.dealt.file)
+  var positions = chains.records_on(rng.sample(broken, 1 + rng.below(broken.size)))
   rng.shuffle(edit positions)
   for at in positions { player.game.audit.toggle_pin(at) }
   player

@@ -167,8 +167,7 @@ test "the closing page marks just the sums that break, whichever witnesses are p
   set_time_limit(120s)
   var player = at_desk(seed, 1 + seed % 4, (80, 250))
   file = copy player.game.audit.dealt.file
-  broken = chains.all_chains(file).filter(chain => chain.is_broken())
-  pins = Set.of(broken.flat_map(chain => chain.links)).keys()
+  pins = chains.witnesses_in(file)
   for at in pins { player.game.audit.toggle_pin(at) }
   sums = sums_on(player.close_case())
   expect sums.sorted() == model_sums(file, pins, true).sorted()
