@@ -1,7 +1,7 @@
 import random
 import ./browser { Browser }
 import ./player { Player, at_desk, down, end, escape, home, left, right, up }
-import ./view
+import ./sweep { every_key, every_screen }
 
 test "d puts a record away for free, and the cursor goes to the one below" {
   var player = at_desk(3, 1)
@@ -252,9 +252,9 @@ test "whatever the keys, a list lacks just what's put away, and the cursor is th
 
 test "on any screen, only u or the next tour undoes putting an innocent record away" {
   set_time_limit(120s)
-  for game in view.every_screen() {
+  for game in every_screen() {
     is_browsing = game.page == :desk and game.leaflet is none and not game.is_searching
-    for key in view.every_key() {
+    for key in every_key() {
       var player = Player.new(game)
       _ = player.press(key)
       is_undone = (is_browsing and key == "u") or player.game.seed != game.seed

@@ -1,6 +1,6 @@
 import ./app { Page }
 import ./player { Player }
-import ./view { every_key, every_screen }
+import ./sweep { every_key, every_screen }
 
 // A proof with one suspect, which an accusation takes straight to the closing page.
 fn about_to_close(page: Page) -> App {

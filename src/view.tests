@@ -3,10 +3,11 @@ import ./auditor
 import ./chains
 import ./handbook
 import ./player {
-  Player, at_desk, backspace, down, end, escape, home, left, page_down, page_up, pasted_y, right,
-  prose, rows_with, shift_tab, up, words_after,
+  Player, at_desk, backspace, down, end, escape, home, left, right, prose, rows_with, up,
+  words_after,
 }
 import ./records
+import ./sweep { every_key, every_screen, game_keys, takes_shortcuts }
 
 test "the links say what the handbook asks of the selected record" {
   var player = at_desk(1, 1)
@@ -295,37 +296,6 @@ test "a player who's stuck can finish any case by nudges" {
   expect player.close_case().contains("Case closed")
 }
 
-pub const game_keys: List<Text> = [
-  up,
-  down,
-  left,
-  right,
-  escape,
-  "\r",
-  "\t",
-  end,
-  " ",
-  "1",
-  "2",
-  "3",
-  "4",
-  "5",
-  "/",
-  "s",
-  "d",
-  "u",
-  "x",
-  "t",
-  "n",
-  "b",
-  "h",
-  "?",
-  "a",
-  "c",
-  "v",
-  "y",
-]
-
 test "only the keys for pins change them, at any size of screen" (
   choices: List<u8>,
   columns: u8,
@@ -412,33 +382,6 @@ test "a slip onto q only asks, and y quits" {
   expect player.has_quit()
 }
 
-// The game at each page of a tour's last case, bare and under each leaflet. Also in an open search,
-// and at the naming question.
-pub fn every_screen() -> List<App> {
-  var player = Player.new(App.new(11, 6))
-  var games = List<App>()
-  for keys in ["", "\r d", "/", escape + "bc", "b" + "n ".repeat(7) + "a", escape, "b\r", "y"] {
-    _ = player.press(keys)
-    player.game.notice.clear()
-    games.push(player.game)
-  }
-
-  player.game.move_on()
-  games.push(player.game)
-  for game in games.filter(each => not each.is_searching and not each.is_confirming) {
-    games += [App { ..game, leaflet: :handbook }, App { ..game, leaflet: :keys }]
-  }
-
-  games
-}
-
-// All that can be typed, apart from what's for the terminal, and a y that's pasted.
-pub fn every_key() -> List<Text> {
-  typed = List.filled_by(95, at => "{Char(u8(' ' + at))}")
-  others: List<Text> = [backspace, home, page_up, page_down, shift_tab, pasted_y]
-  Set.of(typed + game_keys + others).keys()
-}
-
 test "no key quits from any screen, however often it's repeated" {
   set_time_limit(120s)
   for game in every_screen() {
@@ -452,7 +395,7 @@ test "no key quits from any screen, however often it's repeated" {
 
 test "q asks wherever it's a key, y then quits, and any other key only withdraws the question" {
   set_time_limit(120s)
-  for game in every_screen().filter(each => not each.is_searching and not each.is_confirming) {
+  for game in every_screen().filter(takes_shortcuts) {
     var player = Player.new(game)
     before = (player.press(down.repeat(15)), player.cursor_row(), copy player.game)
     for key in every_key().filter(each => each != "y") {
