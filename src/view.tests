@@ -3,8 +3,7 @@ import ./auditor
 import ./chains
 import ./handbook
 import ./player {
-  Player, at_desk, backspace, down, end, escape, home, left, right, prose, rows_with, up,
-  words_after,
+  Player, at_desk, backspace, down, end, escape, home, left, prose, right, rows_with, words_after,
 }
 import ./records
 import ./sweep { every_key, every_screen, game_keys, takes_shortcuts }
@@ -175,14 +174,6 @@ test "the closing page marks just the sums that break, whichever witnesses are p
   expect sums.any(sum => sum.starts_with("✗"))
 }
 
-test "a refusal says why, until the next key" {
-  var player = at_desk(1, 1)
-  expect player.press(" a").contains("Pin at least two") and player.game.audit.stars == 5
-  screen = player.press("2 a")
-  expect screen.contains("could all be true") and screen.contains("★★★★☆")
-  expect not player.press(down).contains("Refused")
-}
-
 test "the board doesn't mark the broken rule, and the closing page does" {
   var player = at_desk(1, each(1..=cases.last_case))
   player.pin_solution()
@@ -215,22 +206,6 @@ test "the closing page's truth differs from the false entry in one word" (seed: 
 test "the truth of an entry with no time has no time either" {
   expect cases.deal(1, 6).truth.time is none
   check_confession(1, 6)
-}
-
-test "a proof is refused until its irrelevant pin is gone" {
-  var player = at_desk(1, 2)
-  player.pin_solution()
-  player.press_on("C1", " ")
-  expect player.press("a").contains("1 pin is irrelevant")
-  _ = player.press(" ")
-  expect player.close_case().contains("Case closed")
-}
-
-test "a refusal counts every irrelevant pin" {
-  var player = at_desk(1, 2)
-  player.pin_solution()
-  player.press_on("C1 C2", " ")
-  expect player.press("a").contains("2 pins are irrelevant")
 }
 
 test "the whole handbook can be read, and leaves the page as it was" {

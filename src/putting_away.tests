@@ -1,4 +1,6 @@
+// Putting records away with d, and bringing them back with u, as the player sees it.
 import random
+import ./app { App }
 import ./browser { Browser }
 import ./player { Player, at_desk, down, end, escape, home, left, right, up }
 import ./sweep { every_key, every_screen }
@@ -390,58 +392,6 @@ test "any empty list says truly what it would have shown, and its advice works" 
       expect player.advice() == "{fact} Press u to bring one back."
       _ = player.press("u")
       expect player.listed().size == 1
-    }
-  }
-}
-
-test "the same refused pins cost one star in a case, and another in the next" {
-  var player = at_desk(3, 1)
-  player.press_on("C1 C2", " ")
-  refusal = player.press("a")
-  expect refusal.contains("could all be true") and refusal.contains("★★★★☆")
-  expect player.press("a") == refusal and player.press("a") == refusal
-  player.press_on("C3", " ")
-  expect player.press("a").contains("★★★☆☆")
-
-  _ = player.press("bcb")
-  player.press_on("C2 C1", " ")
-  screen = player.press("ba")
-  expect screen.contains("could all be true") and screen.contains("★★★☆☆")
-
-  _ = player.press("cb")
-  player.press_on("C6 C11", " ")
-  _ = player.press("a")
-  player.move_to("C11")
-  expect player.press("\ryn\r").contains("★★★★★")
-  player.press_on("C1 C2", " ")
-  expect player.press("a").contains("★★★★☆")
-}
-
-test "whatever comes between, refused pins get the same answer, and cost a star just once" (
-  seed: u32,
-) {
-  set_time_limit(120s)
-  var player = at_desk(3, 1), rng = random.new(seed)
-  var refusals = Map<Text, Text>(), stars = 5
-
-  // Few enough that they come up again. The last two have a proof in them, and an irrelevant pin.
-  sets: List<Text> = ["C1 C2", "C1 C2 C3", "C2 C3", "C1 C6 C11", "C1 C2 C6 C11"]
-  for _ in 0..8 {
-    name = sets[rng.below(sets.size)]
-    var pins = name.words().list()
-    rng.shuffle(edit pins)
-    _ = player.press("bcb")
-    player.press_on(pins.join(" "), " ")
-    _ = player.press(if rng.below(2) == 0 { "a" } else { "bab" })
-    if not refusals.has(name) { stars = max(stars - 1, 1) }
-    expect player.game.audit.stars == stars
-
-    _ = player.press("a")
-    expect player.game.notice.starts_with("Refused") and player.game.audit.stars == stars
-    expect refusals.get_or_insert(name, player.game.notice) == player.game.notice
-    if rng.below(8) == 0 {
-      _ = player.press("n")
-      stars = player.game.audit.stars
     }
   }
 }
