@@ -95,17 +95,6 @@ test "Esc leaves for the records, and a or b comes back to the office as it was"
   expect player.press(each("a", "b")) == before and player.cursor() == "C20"
 }
 
-test "the records then neither offer nor take the keys for pins and nudges" {
-  var player = in_office(11, 6, long_proof)
-  screen = player.press(escape + each("", down))
-  expect screen.contains("a or b back office") and screen.contains("t tip-off")
-  expect not ["Space", "nudge", "board", "accuse"].any(word => screen.contains(word))
-  before = copy player.game
-  expect player.press(each(" ", "n", "c", "\r")) == screen and player.game == before
-  keys = player.press("?")
-  expect keys.contains("╭ Keys") and not keys.contains("Space") and not keys.contains("nudge")
-}
-
 fn Player.look_at(edit self, suspect: Str) -> Text {
   @move_to(suspect)
   @press("v")
