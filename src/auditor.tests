@@ -141,3 +141,23 @@ pub fn pared_down(file: [Record]) -> List<Record> {
 
   kept
 }
+
+// The sums that the model would write on the board, each with the pin that it leads to.
+pub fn model_sums(file: [Record], pins: [Size], marks_broken: Bool) -> List<Text> {
+  pinned = pins.map(at => file[at])
+  readings = pinned.map(read_record)
+  waits_in(pinned).map(((earlier, later, wait)) => {
+    thing =
+      readings[earlier].readies else readings[earlier].probe?.0 else panic("it starts something")
+    origin = records.reference(file, pins[earlier])
+    var sum = "{thing} needs {wait} min after {origin} (rule {rule_about(thing)})"
+    if time_at_best(readings, earlier) is some(time) {
+      sum += ": {records.clock(time + wait)} at best"
+      if marks_broken and readings[later].time is some(written) and written < time + wait {
+        sum = "✗ {sum}, {time + wait - written} min short"
+      }
+    }
+
+    "{sum} for {records.reference(file, pins[later])}"
+  })
+}

@@ -1,12 +1,12 @@
 import random
+import ./auditor { model_sums }
 import ./cases
 import ./chains
 import ./player {
   Player, at_desk, down, escape, in_office, long_proof, name_on, page_down, pasted_y, prose,
-  rows_with, up, words_after,
+  rows_with, sums_on, up, words_after,
 }
 import ./sweep { game_keys }
-import ./view { model_sums, sums_on }
 
 // What's chosen at first, and after each of these keys.
 fn Player.choices(edit self, keys: [Str]) -> Text {

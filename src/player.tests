@@ -132,3 +132,16 @@ pub fn words_after(text: Str, phrase: Str) -> List<Text> {
   (_, some(rest)) = text.cut_text(phrase) else panic("no {phrase} in {text}")
   rest.cut_text("│").0.words().map(word => "{word}")
 }
+
+// The sums on the screen, each with the pin that it leads to, as `auditor.model_sums` writes them.
+pub fn sums_on(screen: Str) -> List<Text> {
+  var sums = List<Text>(), waiting = List<Text>()
+  for row in rows_with(screen, " ") {
+    if row.contains(" needs ") { waiting.push(row) }
+    ["●", pin, ..] = row.words().list() else continue
+    for sum in waiting { sums.push("{sum} for {pin}") }
+    waiting.clear()
+  }
+
+  sums
+}

@@ -1,63 +1,8 @@
-import random
-import ./auditor
+import ./auditor { model_sums }
 import ./chains
 import ./handbook
-import ./player { Player, at_desk, down, end, escape, home, prose, right, rows_with, words_after }
-import ./records
+import ./player { Player, at_desk, down, end, escape, home, prose, rows_with, sums_on, words_after }
 import ./sweep { every_key, every_screen, game_keys, takes_shortcuts }
-
-test "pins show in the list, and come off on the board" {
-  var player = at_desk(1, 1)
-  screen = player.press(" 2 ")
-  expect screen.contains("● S1 ") and screen.contains("Pinned: C1 S1")
-  expect player.press("b").contains("Kofi needs 5 min after S1 (rule 1): 05:13 at best")
-  expect player.press(" " + escape).contains("Pinned: C1  ")
-  expect player.press("bcb").contains("Nothing is pinned")
-}
-
-// The sums that the model would write on the board, each with the pin that it leads to.
-pub fn model_sums(file: [records.Record], pins: [Size], marks_broken: Bool) -> List<Text> {
-  pinned = pins.map(at => file[at])
-  readings = pinned.map(auditor.read_record)
-  auditor.waits_in(pinned).map(((earlier, later, wait)) => {
-    thing =
-      readings[earlier].readies else readings[earlier].probe?.0 else panic("it starts something")
-    origin = records.reference(file, pins[earlier])
-    var sum = "{thing} needs {wait} min after {origin} (rule {auditor.rule_about(thing)})"
-    if auditor.time_at_best(readings, earlier) is some(time) {
-      sum += ": {records.clock(time + wait)} at best"
-      if marks_broken and readings[later].time is some(written) and written < time + wait {
-        sum = "✗ {sum}, {time + wait - written} min short"
-      }
-    }
-
-    "{sum} for {records.reference(file, pins[later])}"
-  })
-}
-
-pub fn sums_on(screen: Str) -> List<Text> {
-  var sums = List<Text>(), waiting = List<Text>()
-  for row in rows_with(screen, " ") {
-    if row.contains(" needs ") { waiting.push(row) }
-    ["●", pin, ..] = row.words().list() else continue
-    for sum in waiting { sums.push("{sum} for {pin}") }
-    waiting.clear()
-  }
-
-  sums
-}
-
-test "the board's sums are those that the model would write" (seed: u32, percent: u8) {
-  set_time_limit(120s)
-  var player = at_desk(seed, 2 + seed % 3, (80, 250)), rng = random.new(seed)
-  file = copy player.game.audit.dealt.file
-  pins =
-    rng.sample(List.filled_by(file.size, at => Size(at)), file.size * (100 - percent % 100) / 100)
-  for at in pins { player.game.audit.toggle_pin(at) }
-  screen = player.press("b")
-  expect sums_on(screen).sorted() == model_sums(file, pins, false).sorted()
-  expect rows_with(screen, "●").size == pins.size
-}
 
 test "the closing page marks just the sums that break, whichever witnesses are pinned" (seed: u32) {
   set_time_limit(120s)
@@ -68,15 +13,6 @@ test "the closing page marks just the sums that break, whichever witnesses are p
   sums = sums_on(player.close_case())
   expect sums.sorted() == model_sums(file, pins, true).sorted()
   expect sums.any(sum => sum.starts_with("✗"))
-}
-
-test "the board doesn't mark the broken rule, and the closing page does" {
-  var player = at_desk(1, each(1..=cases.last_case))
-  player.pin_solution()
-  expect not player.press("b").contains("✗")
-  forged = records.reference(player.game.audit.dealt.file, player.game.audit.dealt.forged)
-  expect player.close_case().contains("The false entry is {forged}. You were right")
-  expect player.press(end).contains("min short")
 }
 
 fn check_confession(seed: u32, number: cases.CaseNumber) {
