@@ -4,7 +4,7 @@ import ./cases
 import ./chains
 import ./player {
   Player, at_desk, down, escape, in_office, long_proof, name_on, page_down, pasted_y, prose,
-  rows_with, sums_on, up, words_after,
+  rows_with, sums_on, times_of, up, words_after,
 }
 import ./sweep { game_keys }
 
@@ -95,24 +95,12 @@ test "Esc leaves for the records, and a or b comes back to the office as it was"
   expect player.press(each("a", "b")) == before and player.cursor() == "C20"
 }
 
-fn Player.look_at(edit self, suspect: Str) -> Text {
-  @move_to(suspect)
-  @press("v")
-}
-
 // What the sums above this pin come to, with "✗" if they're marked as broken.
 fn sums_above(screen: Str, pin: Str) -> List<Text> {
   sums_on(screen).filter(sum => sum.ends_with(" for {pin}")).map(sum => {
     (_, some(total)) = sum.trim_suffix(" for {pin}").cut_text("): ") else panic("it has no time")
     if sum.starts_with("✗") { "✗ {total}" } else { "{total}" }
   })
-}
-
-// The row below this pin, if that has the camera's time.
-fn times_of(screen: Str, pin: Str) -> Text? {
-  rows = rows_with(screen, " ")
-  at = rows.find_where(row => row.starts_with("● {pin} ")) else panic("{pin} isn't in {screen}")
-  rows[at + 1].strip_prefix("└ ").map(times => "{times}")
 }
 
 test "two looks move the broken mark to the false entry" {
@@ -248,24 +236,6 @@ test "Page Up and Page Down scroll without choosing, and a look shows its suspec
   expect times_of(player.press("v"), first) is not none
 }
 
-test "each case has fresh looks, and the report marks and counts the right names" {
-  var player = in_office(11, 5, "S4 S7 D6 C8 C23 C24")
-  expect times_of(player.look_at("C8"), "C8") is some(times) and times.ends_with("05:35 on camera")
-  _ = player.press("\ryn\r")
-
-  player.press_on(long_proof, " ")
-  var screen = player.press("a")
-  expect screen.contains("2 looks left") and not screen.contains("on camera")
-  player.move_to("C27")
-  screen = player.press("\ryn")
-  [fifth, sixth] =
-    rows_with(screen, "ly named ").filter(row => row.contains("★")) else panic("{screen}")
-  expect fifth.starts_with("5 ") and fifth.ends_with("★★★★★ ✓ rightly named")
-  expect sixth.starts_with("6 ") and sixth.ends_with("★★★★☆ ✗ wrongly named")
-  expect screen.contains("named 1 of 2") and screen.contains("9 of 10 stars")
-  expect screen.contains("Senior Doubter")
-}
-
 // Pins some of the case's broken chains, in any order. Every proof is made of those.
 fn with_any_proof(seed: u32, number: cases.CaseNumber, size: (Int, Int)) -> Player {
   var player = at_desk(seed, number, size), rng = random.new(seed)
@@ -388,23 +358,4 @@ test "no keys change a proof's pins, cost a star before the name or give a third
     if audit.is_closed() { break }
     expect audit.stars == 5
   }
-}
-
-test "Enter after y leaves the verdict in view, and n goes on to the next briefing" {
-  var player = in_office(3, 1, "C6 C11")
-  player.move_to("C11")
-  expect player.press("\ry\r\r").contains("The false entry is C11. You were right.")
-  screen = player.press("nnn")
-  expect screen.contains("Case 2 of 6") and screen.contains("takes 3 records")
-  expect screen.contains("★★★★★")
-}
-
-test "neither n nor Enter passes over the report, and t starts the next tour" {
-  var player = in_office(11, 6, long_proof)
-  player.move_to("C20")
-  expect player.press("\ry").contains(" n your report")
-  report = player.press("nnn\r")
-  expect report.contains("5 of 5 stars") and report.contains(" t start a new tour")
-  screen = player.press("tt")
-  expect screen.contains("Tour 12 · Case 1 of 6") and screen.contains("takes 2 records")
 }

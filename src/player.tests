@@ -70,6 +70,11 @@ pub fn Player.press_on(edit self, names: Str, keys: Str) {
   }
 }
 
+pub fn Player.look_at(edit self, suspect: Str) -> Text {
+  @move_to(suspect)
+  @press("v")
+}
+
 pub fn Player.pin_solution(edit self) {
   dealt = copy @game.audit.dealt
   for at in dealt.solution { @press_on(records.reference(dealt.file, at), " ") }
@@ -144,4 +149,11 @@ pub fn sums_on(screen: Str) -> List<Text> {
   }
 
   sums
+}
+
+// The row below this pin, if that has the camera's time.
+pub fn times_of(screen: Str, pin: Str) -> Text? {
+  rows = rows_with(screen, " ")
+  at = rows.find_where(row => row.starts_with("● {pin} ")) else panic("{pin} isn't in {screen}")
+  rows[at + 1].strip_prefix("└ ").map(times => "{times}")
 }

@@ -1,94 +1,6 @@
-import ./auditor { model_sums }
-import ./chains
-import ./handbook
-import ./player { Player, at_desk, down, end, escape, home, prose, rows_with, sums_on, words_after }
+// What holds on every screen, and the question about quitting.
+import ./player { Player, at_desk, down, end, escape, home, rows_with }
 import ./sweep { every_key, every_screen, game_keys, takes_shortcuts }
-
-test "the closing page marks just the sums that break, whichever witnesses are pinned" (seed: u32) {
-  set_time_limit(120s)
-  var player = at_desk(seed, 1 + seed % 4, (80, 250))
-  file = copy player.game.audit.dealt.file
-  pins = chains.witnesses_in(file)
-  for at in pins { player.game.audit.toggle_pin(at) }
-  sums = sums_on(player.close_case())
-  expect sums.sorted() == model_sums(file, pins, true).sorted()
-  expect sums.any(sum => sum.starts_with("✗"))
-}
-
-fn check_confession(seed: u32, number: cases.CaseNumber) {
-  var player = at_desk(seed, number)
-  player.pin_solution()
-  screen = player.close_case()
-  (said, truth) = (words_after(screen, "It says"), words_after(screen, "In truth"))
-  expect said.size == truth.size
-  expect List.filled_by(said.size, at => said[at] != truth[at]).count(differs => differs) == 1
-
-  dealt = player.game.audit.dealt
-  entry = dealt.file[dealt.forged]
-  expect said.join(" ") == "{entry.time_text()} {entry.text()}"
-  expect truth.join(" ") == "{dealt.truth.time_text()} {dealt.truth.text()}"
-  expect prose(screen).contains(story.confession(dealt.lie))
-}
-
-test "the closing page's truth differs from the false entry in one word" (seed: u32) {
-  set_time_limit(120s)
-  check_confession(seed, each(1, 2, 3))
-}
-
-test "the truth of an entry with no time has no time either" {
-  expect cases.deal(1, 6).truth.time is none
-  check_confession(1, 6)
-}
-
-test "the whole handbook can be read, and leaves the page as it was" {
-  var player = at_desk(1, 1)
-  before = player.press("2 ")
-  words = prose(player.press("h"))
-  expect words.contains(each(handbook.Rule.all).text())
-  expect player.press("?").contains("Pin or unpin")
-  expect player.press(escape) == before
-}
-
-test "the keys say what a nudge costs" {
-  var player = at_desk(1, 1)
-  expect prose(player.press("?")).contains("a proof and costs a star")
-}
-
-test "the briefing and the keys tell of the office, and need no scrolling at 80 by 24" {
-  var player = Player.new(App.new(u32(each(0..12)), 2))
-  briefing = prose(player.press(""))
-  expect briefing.contains("two looks at the kitchen camera and name the false entry")
-  expect briefing.contains("one written time to the next.")
-
-  keys = player.press("?")
-  expect keys.contains("two looks per case") and keys.contains("A wrong name costs a star")
-  expect keys.contains("n, t    Go on from a closing page") and keys.contains("which y confirms")
-  expect keys.contains("↑ ↓     Move") and keys.contains("a or b brings you back")
-}
-
-test "a tour runs through six briefings to a report, and then starts again" {
-  var player = Player.new(App.new(1, 1))
-  for number in 1..=6 {
-    expect player.press("").contains("takes {number + 1} records")
-    _ = player.press(if number == 2 { "\r " + down + " abcb" } else { "\r" })
-    player.pin_solution()
-    expect player.close_case().contains("Case closed")
-    _ = player.press("n")
-  }
-
-  expect player.press("").contains("29 of 30 stars")
-  expect player.press("").contains("named 6 of 6")  // Some of them had just one suspect.
-  expect player.press("t").contains("Case 1 of 6") and player.game.seed == 2
-  expect player.game.results.is_empty()
-}
-
-test "a tour that began at a later case is ranked on the cases that were played" {
-  var player = at_desk(1, cases.last_case)
-  player.pin_solution()
-  _ = player.close_case()
-  screen = player.press("n")
-  expect screen.contains("5 of 5 stars") and screen.contains("Grand Inquisitor")
-}
 
 test "only the keys for pins change them, at any size of screen" (
   choices: List<u8>,
