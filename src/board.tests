@@ -1,7 +1,7 @@
 import random
 import ./auditor { model_sums }
 import ./cases
-import ./player { at_desk, end, escape, right, rows_with, sums_on }
+import ./player { at_desk, end, escape, rows_with, sums_on }
 
 test "pins show in the list, and come off on the board" {
   var player = at_desk(1, 1)

@@ -53,12 +53,12 @@ fn check_notes(seed: u32, number: cases.CaseNumber) {
   }
 }
 
-test "every record's notes are those that the model would write" (seed: u32) {
+test "the link panel's notes on every record are those that the model would write" (seed: u32) {
   set_time_limit(120s)
   check_notes(seed, 2)
 }
 
-test "so are those of a whole tour, with its freezers that have two warm readings" {
+test "the link panel's notes are the model's in all of tour 1, where a freezer has two warm readings" {
   set_time_limit(120s)
   number = each(1..=cases.last_case)
   warm = cases.deal(1, number).file
@@ -148,7 +148,7 @@ test "a player who's stuck can finish any case by nudges" {
   expect player.close_case().contains("Case closed")
 }
 
-test "the records then neither offer nor take the keys for pins and nudges" {
+test "after a proof, the records neither offer nor take the keys for pins and nudges" {
   var player = in_office(11, 6, long_proof)
   screen = player.press(escape + each("", down))
   expect screen.contains("a or b back office") and screen.contains("t tip-off")

@@ -9,7 +9,7 @@ test "of two warm readings the note names the one that says the most, in any ord
   expect note_on([passed, cold, second, first], 0, :freezer(1)) == :waits_for(2, 14)
 }
 
-test "of two readings that say the same, it names the last" {
+test "of two readings that say the same, the note names the last" {
   tie = Record { event: :measured(1, -13), time: 320 }
   expect note_on([passed, first, tie], 0, :freezer(1)) == :waits_for(2, 10)
 }

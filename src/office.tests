@@ -58,7 +58,7 @@ test "a wrong name costs a star, and the closing page gives both entries" {
   expect screen.contains("★★★★☆")
 }
 
-test "any key but y withdraws the question, and does nothing else" {
+test "any key but y withdraws the naming question, and does nothing else" {
   var player = in_office(11, 6, long_proof)
   before = player.press(down + down)
   key = each(escape, "\r", up, down, "n", "Y", "v", "h", "?", "q", "\t", pasted_y)
@@ -295,7 +295,7 @@ test "a player who reads only the screen finds the false entry in two looks" (se
   check_deduction(seed, 1 + seed % cases.last_case)
 }
 
-test "so do they in every case of these tours" {
+test "a player who reads only the screen finds the false entry in every case of four tours" {
   set_time_limit(120s)
   check_deduction(u32(each(0, 3, 6, 11)), each(1..=cases.last_case))
 }

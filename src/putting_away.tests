@@ -15,7 +15,7 @@ test "d puts a record away for free, and the cursor goes to the one below" {
   expect player.title() == "Records · 31 of 33 · 2 put away"
 }
 
-test "the cursor goes up from the last record, and every ledger counts it as put away" {
+test "the cursor goes up when the last record is put away, and every ledger counts that one" {
   var player = at_desk(3, 1)
   expect not player.press(end + "d").contains("R5") and player.cursor() == "R4"
   _ = player.press(left)
@@ -26,7 +26,7 @@ test "the cursor goes up from the last record, and every ledger counts it as put
   expect player.title() == "Records · 4 of 33 · 1 put away"
 }
 
-test "a sort leaves them out, and the links still speak of them" {
+test "a sort leaves out the records that are put away, and the links still speak of them" {
   var player = at_desk(3, 1)
   player.press_on("S1 F1", "d")
   _ = player.press("s" + home)
@@ -36,7 +36,7 @@ test "a sort leaves them out, and the links still speak of them" {
   expect player.press("").contains("Mara        ← not ready until 5 min after S1 at 05:08")
 }
 
-test "the tip-off leaves them out" {
+test "the tip-off leaves out the records that are put away" {
   var player = at_desk(3, 1)
   player.press_on("C13", "d")
   _ = player.press("t")
@@ -54,7 +54,7 @@ test "d is a letter in an open search, and does nothing when nothing is listed" 
   expect player.title().ends_with("0 of 33 · 1 put away")
 }
 
-test "going back finds the record that it left, though one above it has gone" {
+test "going back finds the record that it left, though one above it was put away" {
   var player = at_desk(3, 1)
   player.press_on("C12", "2")
   expect player.listed() == ["C5", "C12"] and player.cursor() == "C5"
@@ -64,7 +64,7 @@ test "going back finds the record that it left, though one above it has gone" {
   expect player.cursor() == "C6"
 }
 
-test "if that record has gone too, it finds the next, or else the last" {
+test "going back to a record that was put away finds the next, or else the last" {
   var player = at_desk(3, 1)
   player.press_on("C12", "2dd" + escape)
   expect player.cursor() == "C13"
@@ -146,7 +146,7 @@ test "a long title drops its oldest links, and then the end of its search, but n
   expect player.title() == "Records · with “{"z".repeat(24)}…” · by time · 0 of 33 · 10 put away"
 }
 
-test "a wider screen has the whole title" {
+test "a wide screen keeps the title's oldest links beside the count of what's put away" {
   var player = far_along_a_trail(120)
   _ = player.press("/zz")
   expect player.title().starts_with("Near 05:08 › Near 05:03 › Records · with “zz”")
@@ -171,7 +171,7 @@ test "the records offer d and u, before and after a proof, and the page of keys 
   }
 }
 
-test "on a narrow screen, that offer gives way to the ledgers' names" {
+test "on a narrow screen, the offer of d and u gives way to the ledgers' names" {
   var player = at_desk(3, 1, (64, 24))
   expect player.press("").contains("Freezers   Receipts")
 }
@@ -186,8 +186,8 @@ fn Player.untidy(self) -> Player {
   Player.new(game, tall)
 }
 
-// The ticket's rule for the cursor: on this record, or else the next that's listed, or else the
-// last.
+// Where the cursor belongs after putting away or going back: on the record that it was left on, or
+// else on the next that's listed, or else on the last.
 fn model_cursor(whole: [Text], away: [Text], left_on: Str) -> Text {
   listed = whole.filter(name => not away.has(name))
   if left_on == "" { return listed.first() else "" }
@@ -360,7 +360,7 @@ test "a search whose match is put away says so, and u brings back that one" {
   expect player.title() == "Records · with “fryer 1 sw” · 1 of 33 · 1 put away"
 }
 
-test "so does a ledger, and u brings back nothing that the list doesn't match" {
+test "a ledger that's all put away says so, and u brings back nothing that the list doesn't match" {
   var player = at_desk(3, 1)
   _ = player.press(right + right + "dddd")
   expect player.advice() == "4 matches are put away. Press u to bring one back."

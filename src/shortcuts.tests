@@ -15,7 +15,7 @@ test "a broken chain of three is a shortcut only to a longer one" {
   expect has_none(file[1..], 9) and has_none([], 2)
 }
 
-test "it agrees with the search for chains" (seed: u32, lie: Lie) {
+test "the check for shortcuts agrees with the search for chains" (seed: u32, lie: Lie) {
   var rng = random.new(seed)
   var log = morning.simulate_morning(edit rng, 5, 1)
   for at, entry in copy log {

@@ -89,7 +89,7 @@ test "q asks wherever it's a key, y then quits, and any other key only withdraws
   }
 }
 
-test "a click does nothing while it asks, and a redraw withdraws the question" {
+test "a click does nothing at the question about quitting, and a redraw withdraws it" {
   var player = at_desk(3, 1)
   click = "\x1b[<0;10;6M\x1b[<0;10;6m"
   before = player.press("")
