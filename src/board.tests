@@ -1,7 +1,7 @@
 import random
 import ./auditor { model_sums }
 import ./cases
-import ./player { at_desk, end, escape, rows_with, sums_on }
+import ./player { at_desk, down, end, escape, name_on, rows_with, sums_on }
 
 test "pins show in the list, and come off on the board" {
   var player = at_desk(1, 1)
@@ -31,4 +31,21 @@ test "the board doesn't mark the broken rule, and the closing page does" {
   forged = records.reference(player.game.audit.dealt.file, player.game.audit.dealt.forged)
   expect player.close_case().contains("The false entry is {forged}. You were right")
   expect player.press(end).contains("min short")
+}
+
+test "the board accuses, and a refused proof is accepted once its irrelevant pin is off" {
+  var player = at_desk(3, 1)
+  var screen = player.press("ba")
+  expect screen.contains("Pin at least two records first, with Space.") and screen.contains("★★★★★")
+  _ = player.press(escape)
+  player.press_on("C6 C11 C13", " ")
+  screen = player.press("ba")
+  expect screen.contains("Refused: something's wrong here, but 1 pin is irrelevant.")
+  expect screen.contains("★★★★☆")
+  screen = player.press(end + " a")
+  expect screen.contains("╭ The back office") and screen.contains("★★★★☆")
+  expect rows_with(screen, "●").map(row => name_on(row)) == ["C6", "C11"]
+  expect player.cursor() == "C6"
+  _ = player.press(down)
+  expect player.cursor() == "C11"
 }

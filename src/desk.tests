@@ -2,7 +2,7 @@
 import ./auditor
 import ./cases
 import ./player {
-  at_desk, backspace, down, escape, home, in_office, left, long_proof, right, rows_with,
+  at_desk, backspace, down, escape, home, in_office, left, long_proof, right, rows_with, shift_tab,
   words_after,
 }
 import ./sweep { game_keys }
@@ -87,11 +87,29 @@ test "t follows the tip-off" {
   expect player.press("t").contains("╭ {player.game.audit.dealt.tip.title()} · ")
 }
 
+test "a link to the thing that's already followed moves the cursor on, and Esc moves it back" {
+  var player = at_desk(3, 1)
+  _ = player.press("t")
+  expect player.title() == "Fryer 1 · 4 of 33" and player.cursor() == "C6"
+  _ = player.press("1")
+  expect player.title() == "Fryer 1 › Fryer 1 · 4 of 33" and player.cursor() == "C11"
+  _ = player.press(escape)
+  expect player.title() == "Fryer 1 · 4 of 33" and player.cursor() == "C6"
+}
+
 test "the arrows turn through the ledgers, and s sorts by time" {
   var player = at_desk(1, 1)
   expect player.press(right + right).contains("[Staff]") and player.cursor_row().contains("S1 ")
   expect player.press(left.repeat(3)).contains("[Receipts]")
   expect player.press("xs" + home).contains("by time") and player.cursor_row().contains("F1  04:52")
+}
+
+test "Tab and Shift-Tab turn through the ledgers, and round from the first to the last" {
+  var player = at_desk(3, 1)
+  expect player.press("\t\t").contains("[Staff]")
+  expect player.title() == "Records · 4 of 33" and player.cursor() == "S1"
+  expect player.press(shift_tab.repeat(3)).contains("[Receipts]")
+  expect player.title() == "Records · 5 of 33" and player.cursor() == "R1"
 }
 
 test "a search takes every letter, and can be kept or cleared" {
@@ -146,6 +164,15 @@ test "a player who's stuck can finish any case by nudges" {
   expect player.press("/zz\r" + "n ".repeat(number + 1)).contains("●!")
   expect player.press("n").contains("a whole proof")
   expect player.close_case().contains("Case closed")
+}
+
+test "a nudge with nothing left to give leaves the filters on, and a search doesn't see its marks" {
+  var player = at_desk(3, 1)
+  screen = player.press("nn" + right + right + "n")
+  expect screen.contains("The records marked with a ! are a whole proof. Pin just those.")
+  expect player.listed() == ["S1", "S2", "S3", "S4"] and screen.contains("★★★☆☆")
+  _ = player.press("x/!\r")
+  expect player.advice() == "No records match. Press x to clear the filters."
 }
 
 test "after a proof, the records neither offer nor take the keys for pins and nudges" {

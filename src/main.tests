@@ -2,6 +2,7 @@
 import sockets { FakeSignals }
 import system { FakeEnv, FakeLog, FakeStdin, FakeStdout }
 import unix { FakeTerminal }
+import ./player { down, home, long_proof }
 
 with Env = FakeEnv.new(),
   Log = FakeLog.new(),
@@ -71,6 +72,18 @@ test "until an entry is named, the case to come back to is the same one" {
   _ = main()
   expect Stdout.out.contains("The back office")
     and Stdout.out.contains("checklist --seed 11 --case 6")
+}
+
+test "quitting from the report is a success, with no case to come back to" {
+  run_as_written()
+  Env.arguments = ["--seed", "11", "--case", "6"]
+  pins = long_proof.words().map(name => "x/{name}\r{home} ").join("")
+  Stdin.after(1s, "\rnn" + pins + "a" + down + "\ry")
+  Stdin.after(2s, "qn")
+  Stdin.after(3s, "n")
+  Stdin.after(4s, "qy")
+  expect main() == 0 and Stdout.out.contains("Keeper of the Clipboard")
+  expect not Stdout.out.contains("To carry on")
 }
 
 test "a case or a seed that's out of range is refused" {

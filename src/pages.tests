@@ -103,6 +103,30 @@ test "a tour that began at a later case is ranked on the cases that were played"
   expect screen.contains("5 of 5 stars") and screen.contains("Grand Inquisitor")
 }
 
+test "after q, the first n or t only withdraws the question, and a second goes on" {
+  var player = at_desk(11, 6)
+  _ = player.press("nnx")
+  player.press_on(long_proof, " ")
+  closing_page = player.close_case()
+  expect closing_page.contains("The false entry is C20. You were right.")
+  expect player.press("q") != closing_page and player.press("n") == closing_page
+  report = player.press("n")
+  expect report.contains("3 of 5 stars") and report.contains("Keeper of the Clipboard")
+  expect player.press("q") != report and player.press("t") == report
+  expect player.press("t").contains("Tour 12 · Case 1 of 6")
+}
+
+test "the tour with the last number can end on one star, and tour 0 follows it with five" {
+  var player = at_desk(4294967295, 6)
+  var screen = player.press("n ".repeat(7) + "a\ry")
+  expect screen.contains("The false entry is C31. You named C8, which was wrong.")
+  screen = player.press("n")
+  expect screen.contains("1 of 5 stars") and screen.contains("Auditor on Probation")
+  screen = player.press("t")
+  expect screen.contains("Tour 0 · Case 1 of 6") and screen.contains("takes 2 records")
+  expect screen.contains("★★★★★")
+}
+
 test "each case has fresh looks, and the report marks and counts the right names" {
   var player = in_office(11, 5, "S4 S7 D6 C8 C23 C24")
   expect times_of(player.look_at("C8"), "C8") is some(times) and times.ends_with("05:35 on camera")

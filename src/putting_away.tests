@@ -146,6 +146,17 @@ test "a long title drops its oldest links, and then the end of its search, but n
   expect player.title() == "Records · with “{"z".repeat(24)}…” · by time · 0 of 33 · 10 put away"
 }
 
+test "a long search cuts off the title's counts, unless a record is put away" {
+  var player = at_desk(3, 1)
+  search = "/" + "z".repeat(70)
+  _ = player.press(search)
+  expect player.title().ends_with("z…") and not player.title().contains(" of 33")
+  _ = player.press(escape)
+  player.press_on("C1", "d")
+  _ = player.press(search)
+  expect player.title().ends_with("…” · 0 of 33 · 1 put away")
+}
+
 test "a wide screen keeps the title's oldest links beside the count of what's put away" {
   var player = far_along_a_trail(120)
   _ = player.press("/zz")
