@@ -10,6 +10,17 @@ pub type Page = briefing | desk | board | office | closed | report
 // Something that the player reads on top of the page.
 pub type Leaflet = handbook | keys
 
+// What takes the player's next key.
+pub type Mode =
+  | on_page
+  | reading(Leaflet)
+  // The desk's search box is open.
+  | searching
+  // The office is asking if the player means to name the chosen suspect.
+  | asking_to_name
+  // The question lies over the page, or over the leaflet that was being read.
+  | asking_to_quit(over: Leaflet?)
+
 pub data Result { number: CaseNumber, stars: Stars, is_named_rightly: Bool }
 
 pub data App {
@@ -20,15 +31,10 @@ pub data App {
   results: List<Result> = [],
   browser: Browser = Browser.new(),
   page: Page = :briefing,
-  leaflet: Leaflet? = none,
-  is_searching: Bool = false,
+  mode: Mode = :on_page,
   board_row: Size = 0,
   // Which of the office's suspects is chosen, counting from the top.
   suspect_row: Size = 0,
-  // Whether the office is asking if the player means to name that one.
-  is_confirming: Bool = false,
-  // Whether the game is asking if the player means to quit.
-  is_quitting: Bool = false,
   // The answer to the player's last key, if it needs one.
   notice: Text = "",
 }
@@ -38,6 +44,22 @@ pub fn App.new(seed: u32, number: CaseNumber) -> App {
   claim result.browser.away.is_empty()
 
   App { seed, number, audit: Audit.new(cases.deal(seed, number)) }
+}
+
+// The leaflet that's shown in place of the page, if there is one.
+pub fn App.leaflet(self) -> Leaflet? {
+  match @mode {
+    :reading(leaflet) => leaflet
+    :asking_to_quit(over) => over
+    :on_page | :searching | :asking_to_name => none
+  }
+}
+
+pub fn App.is_searching(self) -> Bool { @mode == :searching }
+
+// Gives the keys back to whatever had them before the question.
+pub fn App.close_question(edit self) {
+  @mode = if @leaflet() is some(leaflet) { :reading(leaflet) } else { :on_page }
 }
 
 pub fn App.accuse(edit self) {

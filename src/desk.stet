@@ -18,13 +18,13 @@ const title_margin = 4
 pub fn show(edit app: App) {
   ui.row(() => {
     ledger_tabs(app.browser.place.filter.ledger)
-    if not app.is_searching { put_away_keys() }
+    if not app.is_searching() { put_away_keys() }
   })
 
   ui.with_size((columns, _) => record_list(edit app, columns))
   link_panel(app)
   if app.notice.is_empty() { pin_summary(app) } else { look.notice(app.notice) }
-  if app.is_searching { return search_box(edit app) }
+  if app.is_searching() { return search_box(edit app) }
 
   if app.audit.is_proved { office_keys(edit app) } else { audit_keys(edit app) }
   browsing_keys(edit app)
@@ -82,7 +82,7 @@ fn why_empty(app: App) -> Text {
     ("{away.with_noun("match is", "matches are")} put away", "u to bring one back")
   }
 
-  "{reason}. Press {if app.is_searching { "Esc to go back" } else { way_out }}."
+  "{reason}. Press {if app.is_searching() { "Esc to go back" } else { way_out }}."
 }
 
 // Names the last few links that were followed and the other filters, and counts the records.
@@ -117,7 +117,7 @@ fn link_panel(app: App) {
   ui.panel(title, height: :fixed(link_keys.size + 2), () => {
     at = selected else return
     for index, link in browser.links_of(file[at]) {
-      key = if app.is_searching { ' ' } else { link_keys[index] }
+      key = if app.is_searching() { ' ' } else { link_keys[index] }
       look.line([
         run(" {key} ", look.key_style),
         run(link.title().pad_end(12), look.strong),
@@ -156,7 +156,7 @@ fn pin_summary(app: App) {
       ui.label(" Pinned: {names.join(" ")}", style: look.pinned, width: :fill)
     }
 
-    if app.is_searching { return }
+    if app.is_searching() { return }
     tip = "tip-off: {app.audit.dealt.tip.title()}"
     if app.audit.is_proved {
       look.key_row([("t", tip)])
@@ -203,14 +203,12 @@ fn search_box(edit app: App) {
     ui.label(" Search: ", style: look.key_style)
     ui.autofocus("search")
     placeholder = "a name, a thing or a time. Enter keeps it, and Esc clears it"
-    if ui.text_input("search", edit filter.search, placeholder: placeholder) {
-      app.is_searching = false
-    }
+    if ui.text_input("search", edit filter.search, placeholder: placeholder) { app.mode = :on_page }
   })
 
   if filter != app.browser.place.filter { app.browser.refilter(app.audit.dealt.file, filter) }
   if ui.is_pressed(:escape) {
-    app.is_searching = false
+    app.mode = :on_page
     app.browser.back(app.audit.dealt.file)
   }
 }
@@ -226,7 +224,7 @@ fn browsing_keys(edit app: App) {
   if ui.is_pressed(:char('x')) { app.browser.clear_filters(file) }
   if look.is_back_pressed() { app.browser.back(file) }
   if ui.is_pressed(:char('/')) {
-    app.is_searching = true
+    app.mode = :searching
     app.browser.begin_search(file)
   }
 

@@ -154,7 +154,7 @@ test "the screen offers no key that an open search would take as text" (choices:
   expect Set.of(typed_keys_on(player.press(""))).has_all(Set.of(["1", "t", "n", "b", "d", "u"]))
   for key in ["/"] + choices.map(choice => game_keys[choice % game_keys.size]) {
     screen = player.press(key)
-    if player.game.is_searching { expect typed_keys_on(screen) == [] }
+    if player.game.is_searching() { expect typed_keys_on(screen) == [] }
   }
 }
 

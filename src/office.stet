@@ -26,7 +26,7 @@ pub fn show(edit app: App) {
     pins(app.audit, laid_out, chosen)
   })
 
-  if app.is_confirming { return question(edit app, chosen, name) }
+  if app.mode == :asking_to_name { return question(edit app, chosen, name) }
 
   if app.notice.is_empty() {
     ui.label(" Your proof is accepted. Which checklist entry is the false one?", style: look.praise)
@@ -42,7 +42,7 @@ pub fn show(edit app: App) {
   if ui.is_pressed(:up) { choose(edit app, -1, suspects.size) }
   if ui.is_pressed(:down) { choose(edit app, 1, suspects.size) }
   if ui.is_pressed(:char('v')) { app.look_up(chosen) }
-  if ui.is_pressed(:enter) { app.is_confirming = true }
+  if ui.is_pressed(:enter) { app.mode = :asking_to_name }
   if look.is_back_pressed() { app.page = :desk }
 }
 
@@ -100,7 +100,7 @@ fn question(edit app: App, chosen: Size, name: Str) {
   look.notice("Name {name} as the false entry? You only name once.")
   look.key_row([("y", "name {name}"), ("Any other key", "don't")])
   look.take_answer(is_yes => {
-    app.is_confirming = false
+    app.close_question()
     if is_yes { app.name(chosen) }
   })
 }

@@ -349,7 +349,7 @@ test "no keys change a proof's pins, cost a star before the name or give a third
   keys = game_keys + [down, "v", down, "v", "b"]
   for choice in choices {
     key = keys[choice % keys.size]
-    was_asking = player.game.is_confirming
+    was_asking = player.game.mode == :asking_to_name
     _ = player.press(key)
     audit = player.game.audit
     seen.extend(proof_pins.filter(at => audit.camera_time(at) is not none))

@@ -169,7 +169,7 @@ fn screens_to_try() -> List<App> {
   every_screen() + [about_to_close(:desk), about_to_close(:board), closed_early]
 }
 
-fn is_an_outcome(game: App) -> Bool { game.page is :closed | :report and game.leaflet is none }
+fn is_an_outcome(game: App) -> Bool { game.page is :closed | :report and game.leaflet() is none }
 
 test "a key that shows a closing page or the report never leaves it, however often it's repeated" {
   set_time_limit(120s)
@@ -177,7 +177,7 @@ test "a key that shows a closing page or the report never leaves it, however oft
     for key in every_key() {
       var player = Player.new(game), shown: Page? = none
       for _ in 0..3 {
-        before = (player.game.page, player.game.leaflet)
+        before = (player.game.page, player.game.leaflet())
         _ = player.press(key)
         if shown is some(page) { expect player.game.page == page }
         if is_an_outcome(player.game) and before != (player.game.page, none) {

@@ -266,7 +266,7 @@ test "whatever the keys, a list lacks just what's put away, and the cursor is th
 test "on any screen, only u or the next tour undoes putting an innocent record away" {
   set_time_limit(120s)
   for game in every_screen() {
-    is_browsing = game.page == :desk and game.leaflet is none and not game.is_searching
+    is_browsing = game.page == :desk and game.mode == :on_page
     for key in every_key() {
       var player = Player.new(game)
       _ = player.press(key)
@@ -395,7 +395,7 @@ test "any empty list says truly what it would have shown, and its advice works" 
       else => "{count} matches are put away."
     }
 
-    var searcher = Player.new(App { ..player.game, is_searching: true })
+    var searcher = Player.new(App { ..player.game, mode: :searching })
     expect searcher.advice() == "{fact} Press Esc to go back."
     if count == 0 {
       expect player.advice() == "{fact} Press x to clear the filters."

@@ -76,11 +76,11 @@ pub fn every_screen() -> List<App> {
   }
 
   for game in games.filter(takes_shortcuts) {
-    games += [App { ..game, leaflet: :handbook }, App { ..game, leaflet: :keys }]
+    games += [App { ..game, mode: :reading(:handbook) }, App { ..game, mode: :reading(:keys) }]
   }
 
   games
 }
 
 // Whether h, ? and q are keys here. A search takes them as text, and a question as its answer.
-pub fn takes_shortcuts(game: App) -> Bool { not game.is_searching and not game.is_confirming }
+pub fn takes_shortcuts(game: App) -> Bool { game.mode is :on_page | :reading(_) }

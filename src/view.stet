@@ -16,11 +16,11 @@ pub fn show(edit app: App) {
   })
 
   header(app)
-  if app.leaflet is some(leaflet) { show_leaflet(edit app, leaflet) } else { show_page(edit app) }
+  if app.leaflet() is some(leaflet) { show_leaflet(edit app, leaflet) } else { show_page(edit app) }
   if ui.is_pressed(:char('h')) { toggle_leaflet(edit app, :handbook) }
   if ui.is_pressed(:char('?')) { toggle_leaflet(edit app, :keys) }
-  if ui.is_pressed(:char('q')) { app.is_quitting = true }
-  if app.is_quitting { ask_to_quit(edit app) }
+  if ui.is_pressed(:char('q')) { app.mode = :asking_to_quit(app.leaflet()) }
+  if app.mode is :asking_to_quit(_) { ask_to_quit(edit app) }
 }
 
 // This lies over the page, so that nothing there moves or scrolls.
@@ -31,7 +31,7 @@ fn ask_to_quit(edit app: App) {
   })
 
   look.take_answer(is_yes => {
-    app.is_quitting = false
+    app.close_question()
     if is_yes { ui.quit() }
   })
 }
@@ -54,11 +54,11 @@ fn show_leaflet(edit app: App, leaflet: Leaflet) {
   }
 
   look.key_row([("Esc", "back"), ("↑↓", "scroll")])
-  if look.is_back_pressed() or ui.is_pressed(:enter) { app.leaflet = none }
+  if look.is_back_pressed() or ui.is_pressed(:enter) { app.mode = :on_page }
 }
 
 fn toggle_leaflet(edit app: App, leaflet: Leaflet) {
-  app.leaflet = if app.leaflet == leaflet { none } else { leaflet }
+  app.mode = if app.leaflet() == leaflet { :on_page } else { :reading(leaflet) }
 }
 
 fn header(app: App) {

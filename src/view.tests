@@ -17,7 +17,7 @@ test "only the keys for pins change them, at any size of screen" (
     is_pin_key =
       (key == " " and before.page is :desk | :board) or (key == "c" and before.page == :board)
     expect player.game.audit.pins == before.audit.pins
-      or (is_pin_key and not before.is_searching and before.leaflet is none)
+      or (is_pin_key and before.mode == :on_page)
       or player.game.number != before.number
   }
 }
