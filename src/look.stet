@@ -1,6 +1,6 @@
 // The colors, and the pieces that several screens share.
 import extra/term_ui as ui
-import extra/tui { Color, Event, Run, Style }
+import extra/tui { Color, Run, Style }
 import ./audit { Stars }
 import ./records { Ledger, Record }
 
@@ -49,14 +49,3 @@ pub fn notice(text: Str) { ui.label(" {text}", style: pinned) }
 pub fn stars(count: Stars) -> Text { "★".repeat(count) + "☆".repeat(audit.max_stars - count) }
 
 pub fn is_back_pressed() -> Bool { ui.is_pressed(:escape) or ui.is_pressed(:backspace) }
-
-// Takes the next key as the answer to a question, whatever it would otherwise do. Only y is a yes.
-pub fn take_answer(on_answer: fn(Bool)) {
-  ui.intercept_keys(event => {
-    on_answer(event is :key(:char('y'), :plain))
-    not is_for_the_terminal(event)
-  })
-}
-
-// These interrupt, suspend and redraw.
-fn is_for_the_terminal(event: Event) -> Bool { event is :key(:char('c' | 'z' | 'l'), :ctrl) }

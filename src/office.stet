@@ -6,6 +6,7 @@ import ./app { App }
 import ./audit { Audit }
 import ./board
 import ./look { run }
+import ./question
 import ./records { Minute, Record }
 import ./workings { Working }
 
@@ -26,7 +27,7 @@ pub fn show(edit app: App) {
     pins(app.audit, laid_out, chosen)
   })
 
-  if app.mode == :asking_to_name { return question(edit app, chosen, name) }
+  if app.mode == :asking_to_name { return ask_to_name(edit app, chosen, name) }
 
   if app.notice.is_empty() {
     ui.label(" Your proof is accepted. Which checklist entry is the false one?", style: look.praise)
@@ -96,11 +97,7 @@ fn highlighted(row: [Run]) -> List<Run> {
   row.map(part => run(part.text, Style { ..part.style, reverse: true }))
 }
 
-fn question(edit app: App, chosen: Size, name: Str) {
-  look.notice("Name {name} as the false entry? You only name once.")
-  look.key_row([("y", "name {name}"), ("Any other key", "don't")])
-  look.take_answer(is_yes => {
-    app.close_question()
-    if is_yes { app.name(chosen) }
-  })
+fn ask_to_name(edit app: App, chosen: Size, name: Str) {
+  words = "Name {name} as the false entry? You only name once."
+  if question.confirms(edit app, words, "name {name}") { app.name(chosen) }
 }

@@ -7,6 +7,7 @@ import ./desk
 import ./look
 import ./office
 import ./pages
+import ./question
 import ./story
 
 pub fn show(edit app: App) {
@@ -26,13 +27,7 @@ pub fn show(edit app: App) {
 // This lies over the page, so that nothing there moves or scrolls.
 fn ask_to_quit(edit app: App) {
   ui.dialog("quit", "", width: :fit, () => {
-    look.notice("Quit? Nothing is saved.")
-    look.key_row([("y", "quit"), ("Any other key", "don't")])
-  })
-
-  look.take_answer(is_yes => {
-    app.close_question()
-    if is_yes { ui.quit() }
+    if question.confirms(edit app, "Quit? Nothing is saved.", "quit") { ui.quit() }
   })
 }
 
