@@ -3,7 +3,7 @@
 import extra/term_ui as ui
 import extra/tui { Style }
 import ./app { App }
-import ./browser { Filter, Link }
+import ./filters { Filter, Link }
 import ./handbook
 import ./link_notes
 import ./look { run }
@@ -116,7 +116,7 @@ fn link_panel(app: App) {
   title = if selected is some(at) { "Links from {records.reference(file, at)}" } else { "Links" }
   ui.panel(title, height: :fixed(link_keys.size + 2), () => {
     at = selected else return
-    for index, link in browser.links_of(file[at]) {
+    for index, link in filters.links_of(file[at]) {
       key = if app.is_searching() { ' ' } else { link_keys[index] }
       look.line([
         run(" {key} ", look.key_style),
@@ -130,7 +130,7 @@ fn link_panel(app: App) {
 // What the handbook makes of a link, or else how many records it leads to.
 fn link_note(file: [Record], at: Size, link: Link) -> Text {
   others = (file.count(other => link.reaches(other)) - 1).with_noun("other record", "other records")
-  :thing(thing) = link else return "{others} within {browser.nearby_minutes} min"
+  :thing(thing) = link else return "{others} within {filters.nearby_minutes} min"
   rule = "(rule {handbook.rule_for(thing).number()})"
   match link_notes.note_on(file, at, thing) {
     none => "in {others}"
@@ -233,7 +233,7 @@ fn browsing_keys(edit app: App) {
   }
 
   at = app.browser.selected(file) else return
-  for index, link in browser.links_of(file[at]) {
+  for index, link in filters.links_of(file[at]) {
     if ui.is_pressed(:char(link_keys[index])) { app.browser.follow(file, link) }
   }
 }
