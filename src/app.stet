@@ -109,17 +109,17 @@ pub fn App.put_away(edit self) {
   claim self == App { ..old self, browser: @browser }
 
   // It goes the same way whichever entry is false.
-  claim browser.puts_away(@audit.dealt.file, old @browser, @browser)
+  claim browser.keeps_put_away_rule(@audit.dealt.file, old @browser, @browser)
 
   @browser.put_away(@audit.dealt.file)
 }
 
-pub fn App.bring_back_last(edit self) {
+pub fn App.undo_put_away(edit self) {
   // It's free, changes no pin, and goes the same way whichever entry is false.
   claim self == App { ..old self, browser: @browser }
-  claim browser.brings_back(@audit.dealt.file, old @browser, @browser)
+  claim browser.keeps_undo_rule(@audit.dealt.file, old @browser, @browser)
 
-  @browser.bring_back_last(@audit.dealt.file)
+  @browser.undo_put_away(@audit.dealt.file)
 }
 
 pub fn App.nudge(edit self) {
@@ -134,7 +134,7 @@ pub fn App.nudge(edit self) {
     @browser.go_to(@audit.dealt.file, at)
     @notice = "{records.reference(@audit.dealt.file, at)} is part of a proof. It's marked with a !"
   } else {
-    @browser.bring_back(@audit.dealt.file, @audit.hinted)
+    @browser.list_again(@audit.dealt.file, @audit.hinted)
     @notice = "The records marked with a ! are a whole proof. Pin just those."
   }
 }

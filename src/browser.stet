@@ -39,12 +39,12 @@ pub fn Browser.selected(self, file: [Record]) -> Size? { @rows(file).get(@place.
 pub fn Browser.move_to(edit self, row: Size) { @place.row = row }
 
 // Puts the cursor on this record if it's listed, or else at the top.
-fn Browser.select(edit self, file: [Record], record: Size?) {
+fn Browser.select_or_top(edit self, file: [Record], record: Size?) {
   @place.row = if record is some(at) and @rows(file).find(at) is some(row) { row } else { 0 }
 }
 
 // Puts the cursor on this record if it's listed, or else on the next that is, or else on the last.
-fn Browser.select_from(edit self, file: [Record], record: Size) {
+fn Browser.select_or_next(edit self, file: [Record], record: Size) {
   matches = @place.filter.matches(file)
   above = matches[..matches.find(record) else panic("the cursor was on it, under this filter")]
   row = above.count(at => not @away.has(at))
@@ -57,7 +57,7 @@ pub fn Browser.refilter(edit self, file: [Record], take filter: Filter) {
 
   before = @selected(file)
   @place.filter = filter
-  @select(file, before)
+  @select_or_top(file, before)
 }
 
 fn Browser.leave_bookmark(edit self, file: [Record]) {
@@ -80,9 +80,9 @@ pub fn Browser.go_to(edit self, file: [Record], at: Size) {
   claim if at < file.size { @selected(file) == at }
 
   @leave_bookmark(file)
-  @bring_back(file, [at])
+  @list_again(file, [at])
   @place = Place {}
-  @select(file, at)
+  @select_or_top(file, at)
 }
 
 // A search covers the whole ledger, whatever link was being followed.
@@ -94,12 +94,12 @@ pub fn Browser.begin_search(edit self, file: [Record]) {
 }
 
 // Goes back to where the last link was followed from, or the last search began.
-pub fn Browser.back(edit self, file: [Record]) {
+pub fn Browser.go_back(edit self, file: [Record]) {
   claim @away == old @away
 
   bookmark = @trail.pop() else return
   @place = Place { filter: bookmark.filter }
-  if bookmark.selected is some(at) { @select_from(file, at) }
+  if bookmark.selected is some(at) { @select_or_next(file, at) }
 }
 
 // Forgets the way back, too.
@@ -108,5 +108,5 @@ pub fn Browser.clear_filters(edit self, file: [Record]) {
 
   before = @selected(file)
   self = Browser { away: @away }
-  @select(file, before)
+  @select_or_top(file, before)
 }

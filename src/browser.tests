@@ -6,10 +6,10 @@ test "links lead along a chain in both directions, and back again" {
   expect browser.selected(file) == 1
   browser.follow(file, :thing(:person(:gus)))
   expect browser.selected(file) == 3
-  browser.back(file)
+  browser.go_back(file)
   expect browser.selected(file) == 1
-  browser.back(file)
-  browser.back(file)
+  browser.go_back(file)
+  browser.go_back(file)
   expect browser == Browser.new()
 }
 
@@ -27,6 +27,6 @@ test "the cursor stays on its record while that's listed" {
 test "every record can be listed again" (place: Place, trail: List<Bookmark>, away: List<Size>) {
   var browser = Browser { place, trail, away }
   browser.clear_filters(file)
-  for _ in away { browser.bring_back_last(file) }
+  for _ in away { browser.undo_put_away(file) }
   expect browser.rows(file) == [0, 1, 2, 3, 4]
 }

@@ -3,11 +3,11 @@ part of browser
 
 // Takes the record under the cursor out of every list.
 pub fn Browser.put_away(edit self, file: [Record]) {
-  claim puts_away(file, old self, self)
+  claim keeps_put_away_rule(file, old self, self)
 
   at = @selected(file) else return
   @away.push(at)
-  @select_from(file, at)
+  @select_or_next(file, at)
   proof one_more_goes(@place.filter.matches(file), old @away, at)
   proof the_gap_is_its_row(@place.filter.matches(file), old @away, at, old @place.row)
 }
@@ -24,8 +24,9 @@ pub fn Browser.matches_away(self, file: [Record]) -> List<Size> {
   @away.filter(at => matches.has(at))
 }
 
-pub fn Browser.bring_back_last(edit self, file: [Record]) {
-  claim brings_back(file, old self, self)
+// Brings back the last of this list's matches to be put away, as the player asks with u.
+pub fn Browser.undo_put_away(edit self, file: [Record]) {
+  claim keeps_undo_rule(file, old self, self)
 
   // No record is hidden for good. With the filters cleared, fewer are away each time, until the
   // whole file is listed.
@@ -35,17 +36,17 @@ pub fn Browser.bring_back_last(edit self, file: [Record]) {
 
   at = @matches_away(file).last() else return
   @away.retain(other => other != at)
-  @select(file, at)
+  @select_or_top(file, at)
   proof one_comes_back(@place.filter.matches(file), old @away, at)
 }
 
-// Undoes putting these away. The cursor stays on its record.
-pub fn Browser.bring_back(edit self, file: [Record], wanted: [Size]) {
+// Brings back just these records, as a nudge needs to. The cursor stays on its record.
+pub fn Browser.list_again(edit self, file: [Record], wanted: [Size]) {
   claim every at: Size {
     @away.has(at) == ((old @away).has(at) and not wanted.has(at))
   }
 
   before = @selected(file)
   @away.retain(at => not wanted.has(at))
-  @select(file, before)
+  @select_or_top(file, before)
 }

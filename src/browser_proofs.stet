@@ -4,7 +4,7 @@ part of browser
 // Whichever record is under the cursor goes, and the others keep their order. The cursor keeps its
 // row, unless that was the last. This knows only what the player can see, and not the case's
 // answer.
-pub spec fn puts_away(file: [Record], before: Browser, after: Browser) -> Bool {
+pub spec fn keeps_put_away_rule(file: [Record], before: Browser, after: Browser) -> Bool {
   rows = before.rows(file)
   gone = rows.get(before.place.row) else return after == before
   after.away == before.away + [gone]
@@ -15,8 +15,8 @@ pub spec fn puts_away(file: [Record], before: Browser, after: Browser) -> Bool {
 }
 
 // Of the list's matches that are away, the last to go comes back under the cursor, and the others
-// keep their order. Like `puts_away`, this doesn't know the case's answer.
-pub spec fn brings_back(file: [Record], before: Browser, after: Browser) -> Bool {
+// keep their order. Like `keeps_put_away_rule`, this doesn't know the case's answer.
+pub spec fn keeps_undo_rule(file: [Record], before: Browser, after: Browser) -> Bool {
   back = before.matches_away(file).last() else return after == before
   after.away == before.away.filter(at => at != back)
     and after.selected(file) == back

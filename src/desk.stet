@@ -209,7 +209,7 @@ fn search_box(edit app: App) {
   if filter != app.browser.place.filter { app.browser.refilter(app.audit.dealt.file, filter) }
   if ui.is_pressed(:escape) {
     app.mode = :on_page
-    app.browser.back(app.audit.dealt.file)
+    app.browser.go_back(app.audit.dealt.file)
   }
 }
 
@@ -220,9 +220,9 @@ fn browsing_keys(edit app: App) {
   if ui.is_pressed(:left) or ui.is_pressed(:tab, mods: :shift) { turn_tab(edit app, -1) }
   if ui.is_pressed(:char('t')) { app.follow_tip() }
   if ui.is_pressed(:char('d')) { app.put_away() }
-  if ui.is_pressed(:char('u')) { app.bring_back_last() }
+  if ui.is_pressed(:char('u')) { app.undo_put_away() }
   if ui.is_pressed(:char('x')) { app.browser.clear_filters(file) }
-  if look.is_back_pressed() { app.browser.back(file) }
+  if look.is_back_pressed() { app.browser.go_back(file) }
   if ui.is_pressed(:char('/')) {
     app.mode = :searching
     app.browser.begin_search(file)
