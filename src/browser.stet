@@ -22,10 +22,6 @@ pub fn Browser.new() -> Browser { Browser {} }
 
 // The positions in `file` of the records that are listed, in order.
 pub fn Browser.rows(self, file: [Record]) -> List<Size> {
-  claim if @place.filter == Filter {} {
-    every at in 0..file.size { result.has(at) != @away.has(at) }
-  }
-
   claim every at in 0..file.size {
     result.has(at) == (@place.filter.admits(file, at) and not @away.has(at))
   }

@@ -36,6 +36,9 @@ pub fn Link.reaches(self, record: Record) -> Bool {
 }
 
 pub fn Filter.admits(self, file: [Record], at: Size) -> Bool {
+  // Clearing the filters leaves no record out.
+  claim if self == Filter {} { result }
+
   record = file[at]
   if @ledger is some(ledger) and record.ledger() != ledger { return false }
   if @link is some(link) and not link.reaches(record) { return false }
