@@ -1,6 +1,7 @@
 // Deals a case: an honest morning with one checklist entry falsified.
 import random { Rng }
 import ./chains { Chain }
+import ./draft { Draft, tell_lie }
 import ./evidence
 import ./forgery { Lie }
 import ./handbook
@@ -133,90 +134,58 @@ pub fn deal(seed: u32, number: CaseNumber) -> Case {
 fn try_lie(edit rng: Rng, log: [Record], lie: Lie, number: CaseNumber) -> Case? {
   claim if result is some(dealt) { dealt.number == number }
 
-  truth = try rng.choice(log.filter(record => record.ledger() == :checklist))
-  entry = try forgery.falsify(edit rng, truth, lie, log)
-  var file = log.map(record => if record == truth { entry } else { as_written(record) })
-
-  length = chain_length(number)
-  candidates = chains.all_chains(file).filter(chain => chain.links.size == length)
-  guilty = try rng.choice(candidates.filter(chain => chain.shortfall >= least_shortfall))
-  decoys = rng.sample(candidates.filter(chain => not chain.is_broken()), difficulty(number).decoys)
-  hide_times(edit file, guilty, decoys)
+  var draft = try tell_lie(edit rng, log, lie)
+  (guilty, decoys) = try choose_chains(edit rng, draft.file, number)
+  draft.hide_times(guilty, decoys)
 
   // Sorting comes last, so that a record's place in the list gives away no time that's hidden.
-  order = List.filled_by(file.size, at => Size(at)).sorted_by(at => filing_key(file[at]))
-  filed = order.map(at => file[at])
-  if not shortcuts.has_none(filed, length) { return none }
+  solution = draft.sort(guilty.links)
 
-  true_times = order.map(at => morning.true_time(log[at]))
-  forged = order.find_where(at => log[at] == truth) else panic("the entry came from the log")
-  solution: List<Size> = guilty.links.map(at => order.find(at) else panic("every record is filed"))
+  // A lie often breaks a shorter chain too. Nothing above tries to prevent that, so it's only bad
+  // luck, and the next try may do better.
+  if not shortcuts.has_none(draft.file, chain_length(number)) { return none }
 
-  var honest = copy filed
-  honest[forged] = if filed[forged].time is none { Record { ..truth, time: none } } else { truth }
-  if not timeline.fits(true_times, honest, none) { panic("the honest records disagree") }
-  if not judge.fit_in_a_day(filed) { panic("the waits run past midnight") }
-  if judge.judge(filed) == :proof { panic("every record is relevant") }
-  proof judge.relevant_pins_are_accepted(filed)
-  if judge.judge(pick(filed, solution)) != :proof { panic("the solution isn't a proof") }
+  tip = tip_for(edit rng, draft.file, solution)
+  checked_case(draft, number, solution, tip)
+}
+
+// Picks a broken chain of the case's length to be its solution, and some unbroken ones as decoys.
+fn choose_chains(edit rng: Rng, file: [Record], number: CaseNumber) -> (Chain, List<Chain>)? {
+  candidates = chains.all_chains(file).filter(chain => chain.links.size == chain_length(number))
+  guilty = try rng.choice(candidates.filter(chain => chain.shortfall >= least_shortfall))
+  decoys = rng.sample(candidates.filter(chain => not chain.is_broken()), difficulty(number).decoys)
+  (guilty, decoys)
+}
+
+// Unlike a shortcut, each of these faults is ruled out by the way that a draft is made. So one that
+// turns up is a bug, which trying again would hide.
+fn checked_case(draft: Draft, number: CaseNumber, take solution: List<Size>, tip: Thing) -> Case {
+  proved require solution.size == chain_length(number)
+  proved require evidence.breaks_no_sooner(draft.file, solution.size)
+  claim result.number == number
+
+  Draft { file, true_times, forged, lie, truth } = draft
+  var corrected = copy file
+  corrected[forged] = truth
+  if not timeline.fits(true_times, corrected, none) { panic("the honest records disagree") }
+  if not judge.fit_in_a_day(file) { panic("the waits run past midnight") }
+  if judge.judge(file) == :proof { panic("every record is relevant") }
+  proof judge.relevant_pins_are_accepted(file)
+  if judge.judge(pick(file, solution)) != :proof { panic("the solution isn't a proof") }
 
   // So a lie about a time can't have been rubbed out, since no contradiction would be left.
-  prove honest[forged] != filed[forged] by {
-    if honest[forged] == filed[forged] {
-      judge.true_pins_are_consistent(pick(filed, solution), solution.map(at => true_times[at]))
+  prove truth != file[forged] by {
+    if truth == file[forged] {
+      judge.true_pins_are_consistent(pick(file, solution), solution.map(at => true_times[at]))
     }
   }
 
-  Case {
-    number,
-    file: filed,
-    true_times,
-    forged,
-    lie,
-    truth: honest[forged],
-    solution,
-    tip: tip_for(edit rng, file, guilty),
-  }
-}
-
-// With no badge, there's nothing to stamp the time.
-fn as_written(record: Record) -> Record {
-  if record.event is :let_in(_) { Record { ..record, time: none } } else { record }
-}
-
-// Rubs out the times in the middle of each chain, so that it has to be followed from end to end.
-fn hide_times(edit file: List<Record>, guilty: Chain, decoys: [Chain]) {
-  claim file.size == (old file).size and every at, record in old file {
-    file[at] == record or file[at] == Record { ..record, time: none }
-  }
-
-  for at in guilty.middle() { file[at].time = none }
-  for decoy in decoys {
-    for at in decoy.middle() {
-      if not guilty.links.has(at) { file[at].time = none }
-    }
-  }
+  Case { number, file, true_times, forged, lie, truth, solution, tip }
 }
 
 // A person signs too many records to be much of a tip, so a thing is better if there's one.
-fn tip_for(edit rng: Rng, file: [Record], guilty: Chain) -> Thing {
-  all_but_last = guilty.links[..guilty.links.size - 1]
+fn tip_for(edit rng: Rng, file: [Record], solution: [Size]) -> Thing {
+  all_but_last = solution[..solution.size - 1]
   linking = all_but_last.filter_map(at => handbook.start_of(file[at])?.thing)
   rng.choice(linking.filter(thing => thing is not :person(_))) else linking[0]
-}
-
-// Records are listed by ledger, then by the kind of job, and then by their written times.
-fn filing_key(record: Record) -> (Int, Int, Int) {
-  job = match record.event {
-    :passed(_) => 1
-    :stowed(_, _, _, _) => 2
-    :switched_on(_, _) => 3
-    :thawed(_, _, _) => 4
-    :cooked(_, _, _, _) => 5
-    :tasted(_, _) => 6
-    :floated(_) => 7
-    :badged_in(_) | :let_in(_) | :delivered(_, _) | :measured(_, _) | :sold(_, _, _) => 0
-  }
-
-  (Int(record.ledger()), job, record.time else records.last_minute)
 }
