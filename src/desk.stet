@@ -26,7 +26,7 @@ pub fn show(edit app: App) {
   if app.notice.is_empty() { pin_summary(app) } else { look.notice(app.notice) }
   if app.is_searching() { return search_box(edit app) }
 
-  if app.audit.is_proved { office_keys(edit app) } else { audit_keys(edit app) }
+  if app.audit.is_proved { keys_after_proof(edit app) } else { keys_before_proof(edit app) }
   browsing_keys(edit app)
 }
 
@@ -91,18 +91,23 @@ fn list_title(app: App, listed: Size, room: Int) -> Text {
   var steps = app.browser.trail.last_items(2).filter_map(earlier => earlier.filter.link?.title())
   steps.push(filter.link?.title() else "Records")
   order = if filter.is_by_time { " · by time" } else { "" }
-  var ending = "{order} · {listed} of {app.audit.dealt.file.size}"
-  if app.browser.away.is_empty() { return title_of(steps, filter.search, ending) }
+  ending = "{order} · {listed} of {app.audit.dealt.file.size}"
 
-  // The oldest links give way to this count, and then the end of the search does.
-  ending += " · {app.browser.away.size} put away"
-  while steps.size > 1 and tui.display_width(title_of(steps, filter.search, ending)) > room {
+  // The panel cuts a long title off at its end. The other counts can be spared, but the count of
+  // what's put away is the only sign that a list with rows may be missing some of its matches.
+  if app.browser.away.is_empty() { return title_of(steps, filter.search, ending) }
+  fitted_title(steps, filter.search, "{ending} · {app.browser.away.size} put away", room)
+}
+
+// Keeps the ending in view, by dropping the oldest links and then the end of the search.
+fn fitted_title(take steps: List<Text>, search: Str, ending: Str, room: Int) -> Text {
+  while steps.size > 1 and tui.display_width(title_of(steps, search, ending)) > room {
     _ = steps.remove(0)
   }
 
-  excess = tui.display_width(title_of(steps, filter.search, ending)) - room
-  search_room = max(tui.display_width(filter.search) - excess, 1)
-  title_of(steps, tui.truncate(filter.search, search_room), ending)
+  excess = tui.display_width(title_of(steps, search, ending)) - room
+  search_room = max(tui.display_width(search) - excess, 1)
+  title_of(steps, tui.truncate(search, search_room), ending)
 }
 
 fn title_of(steps: [Text], search: Str, ending: Str) -> Text {
@@ -166,7 +171,7 @@ fn pin_summary(app: App) {
   })
 }
 
-fn audit_keys(edit app: App) {
+fn keys_before_proof(edit app: App) {
   look.key_row([
     ("Space", "pin"),
     ("1-5", "follow"),
@@ -186,7 +191,7 @@ fn audit_keys(edit app: App) {
 }
 
 // Once the proof is accepted, all that's left to do is in the office.
-fn office_keys(edit app: App) {
+fn keys_after_proof(edit app: App) {
   look.key_row([
     ("1-5", "follow"),
     ("Esc", "back"),

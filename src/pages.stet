@@ -81,7 +81,7 @@ pub fn rules() {
   })
 }
 
-const key_guide: List<(Text, Text)> = [
+const general_guide: List<(Text, Text)> = [
   ("↑ ↓", "Move. Page Up, Page Down, Home and End go further"),
   ("← →", "Show one ledger, or all of them"),
   ("/, s", "Search for words, or switch between sorting by time and by ledger"),
@@ -94,14 +94,14 @@ const key_guide: List<(Text, Text)> = [
   ("h, q", "Read the handbook, or quit, which y confirms. Nothing is saved"),
 ]
 
-const proving_keys: List<(Text, Text)> = [
+const guide_before_proof: List<(Text, Text)> = [
   ("Space", "Pin or unpin a record"),
   ("b", "Open the pinboard, which adds up the waits for you"),
   ("a", "Accuse, with the pins as your proof. Each new refusal costs a star"),
   ("n", "Take a nudge, which shows one record of a proof and costs a star"),
 ]
 
-const office_keys: List<(Text, Text)> = [
+const guide_in_office: List<(Text, Text)> = [
   ("↑ ↓", "Choose a suspect, which is a checklist entry that you pinned"),
   ("v", "See on camera when its job was done. You get two looks per case"),
   ("Enter", "Name it as false, and y confirms. A wrong name costs a star"),
@@ -110,17 +110,17 @@ const office_keys: List<(Text, Text)> = [
 
 pub fn keys(app: App) {
   sheet("Keys", () => {
-    key_lines(key_guide)
+    key_lines(general_guide)
     if not app.audit.is_proved or app.audit.is_closed() {
       ui.label("Until your proof is accepted", style: look.strong)
-      key_lines(proving_keys)
+      key_lines(guide_before_proof)
     }
 
     ui.label(
       "In the back office, once your proof is accepted and your pins are fixed",
       style: look.strong,
     )
-    key_lines(office_keys)
+    key_lines(guide_in_office)
   })
 }
 
@@ -200,7 +200,7 @@ pub fn report(edit app: App) {
     ui.text("Head office names you {story.rank(total / app.results.size)}.", style: look.praise)
   })
 
-  // This can't be the closing page's key, for the same reason.
+  // The key that leaves can't be n, which leads here, or holding it would skip the report.
   look.key_row([("t", "start a new tour"), ("q", "quit")])
   if ui.is_pressed(:char('t')) { app.start_new_tour() }
 }
