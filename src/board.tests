@@ -2,6 +2,7 @@ import random
 import ./auditor { model_sums }
 import ./cases
 import ./player { at_desk, down, end, escape, name_on, rows_with, sums_on }
+import ./records
 
 test "pins show in the list, and come off on the board" {
   var player = at_desk(1, 1)

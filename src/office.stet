@@ -4,8 +4,8 @@ import extra/term_ui as ui
 import extra/tui { Run, Style }
 import ./app { App }
 import ./audit { Audit }
-import ./board
 import ./look { run }
+import ./pin_rows
 import ./question
 import ./records { Minute, Record }
 import ./workings { Working }
@@ -67,9 +67,9 @@ fn pins(audit: Audit, laid_out: [Working], chosen: Size) {
   on_camera = audit.file_on_camera()
   var rows = List<List<Run>>(), chosen_row = 0
   for working in laid_out {
-    rows.append(board.sum_rows(on_camera, working, marks_broken: true))
+    rows.append(pin_rows.sum_rows(on_camera, working, marks_broken: true))
     if working.at == chosen { chosen_row = rows.size }
-    row = board.pin_row(audit.dealt.file, working.at)
+    row = pin_rows.record_row(audit.dealt.file, working.at)
     rows.push(if working.at == chosen { highlighted(row) } else { row })
     if audit.camera_time(working.at) is some(time) {
       rows.push(both_times(audit.dealt.file[working.at], time))

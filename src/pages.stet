@@ -2,10 +2,10 @@
 import extra/term_ui as ui
 import ./app { App }
 import ./audit { Audit }
-import ./board
 import ./cases
 import ./handbook { Rule }
 import ./look { run }
+import ./pin_rows
 import ./records
 import ./story
 import ./workings
@@ -149,7 +149,7 @@ pub fn closed(edit app: App) {
     quote(story.branch(app.seed, app.number).manager, story.confession(dealt.lie))
     blank()
     for working in workings.work_out(dealt.file, app.audit.pins) {
-      board.pin(dealt.file, working, marks_broken: true)
+      pin_rows.draw(dealt.file, working, marks_broken: true)
     }
   })
 
