@@ -89,13 +89,15 @@ pub fn App.accuse(edit self) {
 }
 
 pub fn App.look_up(edit self, suspect: Size) {
+  proved require @audit.is_suspect(suspect)
+
   if not @audit.look_up(suspect) {
     @notice = "Refused: you've had both of your looks at the camera."
   }
 }
 
 pub fn App.name(edit self, suspect: Size) {
-  require @audit.is_suspect(suspect)
+  proved require @audit.is_suspect(suspect)
   claim @page == :closed and @audit.is_closed()
 
   @audit.name(suspect)

@@ -158,7 +158,7 @@ pub fn Audit.looks_left(self) -> Int { max_looks - @looked_up.size }
 
 // Looks a suspect up on the camera. Returns false if that would take a look, and none is left.
 pub fn Audit.look_up(edit self, suspect: Size) -> Bool {
-  require @is_suspect(suspect)
+  proved require @is_suspect(suspect)
   claim result == ((old @looked_up).has(suspect) or (old @looked_up).size < 2)
   claim if result and not (old @looked_up).has(suspect) {
     self == Audit { ..old self, looked_up: old @looked_up + [suspect] }
@@ -199,7 +199,7 @@ pub fn Audit.file_on_camera(self) -> List<Record> {
 
 // Closes the case, whether or not the name is right. Only the first name counts.
 pub fn Audit.name(edit self, suspect: Size) {
-  require @is_suspect(suspect)
+  proved require @is_suspect(suspect)
   claim @is_closed()
   claim if old @named is none {
     @named == suspect

@@ -98,6 +98,8 @@ fn highlighted(row: [Run]) -> List<Run> {
 }
 
 fn ask_to_name(edit app: App, chosen: Size, name: Str) {
+  proved require app.audit.is_suspect(chosen)
+
   words = "Name {name} as the false entry? You only name once."
   if question.confirms(edit app, words, "name {name}") { app.name(chosen) }
 }
