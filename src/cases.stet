@@ -167,7 +167,7 @@ fn checked_case(draft: Draft, number: CaseNumber, take solution: List<Size>, tip
   Draft { file, true_times, forged, lie, truth } = draft
   var corrected = copy file
   corrected[forged] = truth
-  if not timeline.fits(true_times, corrected, none) { panic("the honest records disagree") }
+  if not timeline.fits(true_times, corrected) { panic("the honest records disagree") }
   if not judge.fit_in_a_day(file) { panic("the waits run past midnight") }
   if judge.judge(file) == :proof { panic("every record is relevant") }
   proof judge.relevant_pins_are_accepted(file)

@@ -7,7 +7,7 @@ fn morning_from(seed: u32, staff_count: StaffCount, food_count: FoodCount) -> Li
 
 test "an honest morning obeys the handbook" (seed: u32, staff: StaffCount, foods: FoodCount) {
   log = morning_from(seed, staff, foods)
-  expect timeline.fits(log.map(true_time), log, none)
+  expect timeline.fits(log.map(true_time), log)
   expect log.all(record => 4 * 60 < true_time(record) < 9 * 60)
 }
 

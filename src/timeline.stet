@@ -19,6 +19,17 @@ pub spec fn explains_one(timeline: [Minute], file: [Record], ignored: Size?, lat
     }
 }
 
+// An ignored record binds nothing, and the others still do. Here Mara badges in at 06:00, and can't
+// switch the fryer on until 06:05.
+pub proof fn only_the_ignored_record_is_excused() {
+  spec file = [
+    Record { event: :badged_in(:mara), time: 360 },
+    Record { event: :switched_on(:fries, 1), signer: :mara },
+  ]
+  claim explains([360, 364], file, 0) and explains([360, 364], file, 1)
+  claim explains([359, 365], file, 0) and not explains([359, 365], file, 1)
+}
+
 // Rule 3, in the handbook's words: from one reading of a freezer to the next it only gets colder,
 // and each degree takes at least 2 minutes.
 pub proof fn freezers_cool_slowly(timeline: [Minute], file: [Record], first: Size, second: Size) {
@@ -31,16 +42,14 @@ pub proof fn freezers_cool_slowly(timeline: [Minute], file: [Record], first: Siz
   }
 }
 
-pub fn fits(timeline: [Minute], file: [Record], ignored: Size?) -> Bool {
-  claim result == explains(timeline, file, ignored)
+pub fn fits(timeline: [Minute], file: [Record]) -> Bool {
+  claim result == explains(timeline, file, none)
 
   if timeline.size != file.size { return false }
 
   for later, record in file {
-    if later == ignored { continue }
     if record.time is some(written) and timeline[later] != written { return false }
     for earlier, other in file {
-      if earlier == ignored { continue }
       if handbook.wait(other, record) is some(wait) and timeline[earlier] + wait > timeline[later] {
         return false
       }
