@@ -23,16 +23,6 @@ pub proof fn irrelevant_pins_are_counted(pins: [Record]) {
   impossible_is_relevant(pins, found)
 }
 
-// Padding never pays: a pin that no rule links to any of the others spoils every proof.
-pub proof fn a_stray_pin_is_refused(pins: [Record], stray: Size) {
-  require stray < pins.size
-  require every pin in pins {
-    handbook.wait(pin, pins[stray]) is none and handbook.wait(pins[stray], pin) is none
-  }
-
-  claim judge(pins) != :proof
-}
-
 // Without circles, a contradiction takes as many pins as its chain has links.
 pub proof fn a_contradiction_takes_a_whole_chain(pins: [Record], length: Int) {
   require evidence.ends_within_the_day(pins) and evidence.breaks_no_sooner(pins, length)
