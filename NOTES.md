@@ -22,15 +22,15 @@ None.
 ## Other rules that a player would notice
 - A chain may pass through a record that has a time. So a later record is relevant if the first one's
   waits alone make it too early, though the board shows no broken sum for it.
-- The records alone needn't single out the false entry.
 - If the false entry has no time, nor has the "In truth" line below it on the closing page.
 - The handbook only sets least waits. Waiting longer, or signing two jobs at once, breaks no rule.
 - A freezer's colder reading waits for its warmer one, so the board shows a sum between the two.
-- A proof has to pin every link. The judge draws nothing from a record that isn't pinned.
-- Any record but a badge, a freezer reading or a receipt may have no time, whether it's guilty or innocent.
+- Innocent records may have no time, as well as guilty ones.
 - A proof is accepted even if it breaks its rule by just 1 minute.
 - A search lists the rows that have all of its words, even half typed. A number after a kind of thing,
   as in "Fryer 1", has to be that thing's own.
+- Putting a record away moves the cursor to the one below, or to the one above if it was last. Bringing
+  one back puts the cursor on it, and `u` does nothing if none of the list's matches is away.
 - Going back puts the cursor on the record that it left, or else on the next that's listed, or else on
   the last.
 - A nudge that has nothing left to give is free. It brings back the records marked with a `!`, since it
@@ -38,11 +38,12 @@ None.
 - The list's title ends with how many are put away in the whole file, if any are. To leave room for that,
   a long title drops its oldest links, and then the end of its search. If none are, a long title is cut
   off at its end, counts and all.
-- A case starts with five stars and never drops below one. Accusing with fewer than two pins is free.
+- Accusing with fewer than two pins is free.
 - A refusal says how many pins are irrelevant, but not which.
 - The board shows its sums at once, but marks none. The back office and the closing page mark each
   broken one, with how many minutes short it is.
-- The office chooses its top suspect first. A proof's only suspect counts as rightly named.
+- The office chooses its top suspect first.
+- A proof's only suspect counts as rightly named.
 - A key that withdraws a question does nothing else, even `q` at the naming question. So after `q`, the
   first `n` on a closing page or `t` on the report only withdraws the question, and a second goes on.
 - Ctrl-C, Ctrl-Z and Ctrl-L are the exceptions: they withdraw either question, and do their usual jobs too.
